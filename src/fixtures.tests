@@ -22,3 +22,13 @@ pub fn file_of(
 ) -> StemFile {
   StemFile { machine, saved, calibrations, sites: [Site { name: "Ridge", landing, trees }] }
 }
+
+pub const table_header =
+  "grade,species,min_length_cm,max_length_cm,min_top_mm,max_top_mm,hauler,load_m3\n"
+
+// A 4 m log from a pole is a sawlog of 0.125664 m³, and a 3 m one is pulp of 0.094248 m³.
+pub const small_table = table_header + """
+  saw,pine,400,410,180,300,Berg,0.25
+  saw,pine,490,500,180,300,Berg,0.25
+  pulp,,300,500,50,600,Lund,40
+  """

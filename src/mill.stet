@@ -1,0 +1,103 @@
+// The mill's table: the lengths and diameters that make each grade, and who hauls it.
+import csv
+import unicode
+import ./stems { Species }
+import ./trunk { Dimensions }
+
+pub type CubicMeters = Decimal(6)  // So its units are cubic centimeters.
+pub type Load = CubicMeters where it > 0, "has to be more than 0"
+type Limit = Int where it >= 0, "can't be negative"
+type GradeName = Text where not it.is_blank(), "can't be blank"
+pub type Hauler = Text where is_file_name(it), "has to be usable as a file's name"
+
+fn is_file_name(name: Str) -> Bool {
+  not name.is_blank()
+    and not name.starts_with(".")
+    and not name.char_list().any(c => c is '/' | '\\' or c.is_unsafe_to_print())
+}
+
+pub data Row {
+  grade: GradeName,
+  species: Species?,  // An empty cell takes any species.
+  min_length_cm: Limit,
+  max_length_cm: Limit,
+  min_top_mm: Limit,
+  max_top_mm: Limit,
+  hauler: Hauler,
+  load_m3: Load,
+}
+
+Row is csv.Csv
+
+pub type Mill { pub readonly rows: List<Row> }
+
+pub data BadTable { message: Text }
+
+pub fn parse(text: Str) -> Mill {
+  rows = read_rows(text) catch e {
+    match e {
+      BadTable(mistake) => fail mistake
+      csv.ParseError(reason) => fail BadTable { message: "{reason}" }
+      csv.RecordError(reason) => fail BadTable { message: "{reason}" }
+    }
+  }
+
+  if rows.is_empty() { fail BadTable { message: "the table has no rows" } }
+  Mill { rows }
+}
+
+fn read_rows(text: Str) -> List<Row> {
+  var reader = csv.named_reader(text, ','), rows = List<Row>()
+  while reader.next() {
+    row = reader.decode<Row>(csv.RecordOptions { trim_cells: true })
+    if row.mistake(rows) is some(mistake) {
+      fail BadTable { message: "{mistake}, on line {reader.line}" }
+    }
+
+    rows.push(row)
+  }
+
+  rows
+}
+
+fn Row.mistake(self, earlier_rows: [Row]) -> Text? {
+  if @min_length_cm > @max_length_cm { return "min_length_cm is above max_length_cm" }
+  if @min_top_mm > @max_top_mm { return "min_top_mm is above max_top_mm" }
+  hauler_key = unicode.name_key(@hauler)
+  for earlier in earlier_rows {
+    if earlier.grade == @grade and (earlier.hauler != @hauler or earlier.load_m3 != @load_m3) {
+      return "an earlier row gives this grade another hauler or load"
+    }
+
+    // On a disk that ignores case, one's file would overwrite the other's.
+    if earlier.hauler != @hauler and unicode.name_key(earlier.hauler) == hauler_key {
+      return "an earlier row spells this hauler as {earlier.hauler}"
+    }
+  }
+
+  none
+}
+
+spec fn meets(row: Row, species: Species, log: Dimensions) -> Bool {
+  (if row.species is some(wanted) { wanted == species })
+    and log.length_cm >= row.min_length_cm
+    and log.length_cm <= row.max_length_cm
+    and log.top_mm >= row.min_top_mm
+    and log.top_mm <= row.max_top_mm
+}
+
+// Returns the position of the first row that takes this log.
+pub fn Mill.row_for(self, species: Species, log: Dimensions) -> Size? {
+  claim (result is none) == every row in @rows { not meets(row, species, log) }
+  claim if result is some(at) {
+    at < @rows.size
+      and meets(@rows[at], species, log)
+      and every earlier in 0..at { not meets(@rows[earlier], species, log) }
+  }
+
+  @rows.find_where(
+    row => (row.species is none or row.species == species)
+      and row.min_length_cm <= log.length_cm <= row.max_length_cm
+      and row.min_top_mm <= log.top_mm <= row.max_top_mm
+  )
+}

@@ -1,0 +1,48 @@
+import ./fixtures { small_table, table_header }
+
+fn row_for(species: Species, length_cm: Int, top_mm: Int) -> Size? {
+  parse(small_table).row_for(species, Dimensions { length_cm, top_mm, volume: 0 })
+}
+
+test "the first row that fits decides, and its limits are inclusive" {
+  expect row_for(:pine, each(400, 410), each(180, 300)) == 0
+  expect row_for(:pine, 495, 200) == 1
+  expect row_for(:pine, each(399, 411), 200) == 2
+  expect row_for(:pine, 400, each(179, 301)) == 2
+}
+
+test "a row takes its own species, or any if it names none" {
+  expect row_for(each(Species.spruce, Species.other), 400, 200) == 2
+  expect row_for(:pine, 299, 200) is none
+}
+
+test "a table that a spreadsheet saved is read" {
+  mill = parse("\u{feff}{table_header}\"saw, long\", pine ,1,2,3,4, Åsa Berg ,38.5\r\n")
+  expect mill.rows.map(row => "{row.grade}|{row.hauler}|{row.load_m3.units}")
+    == ["saw, long|Åsa Berg|38500000"]
+}
+
+fn mistake_in(rows: Str) -> Text {
+  _ = parse(table_header + rows) catch e { return e.message }
+  "accepted"
+}
+
+test "a mistake in the table is named, with its line" {
+  expect mistake_in("") == "the table has no rows"
+  expect mistake_in("a,,2,1,1,2,B,40") == "min_length_cm is above max_length_cm, on line 2"
+  expect mistake_in("a,,1,2,2,1,B,40") == "min_top_mm is above max_top_mm, on line 2"
+  expect mistake_in("a,,1,2,1,2,B,40\na,,3,4,1,2,{each("C,40", "B,41")}")
+    == "an earlier row gives this grade another hauler or load, on line 3"
+  expect mistake_in("a,,1,2,1,2,B,40\nb,,3,4,1,2,b,40")
+    == "an earlier row spells this hauler as B, on line 3"
+}
+
+test "a cell that can't be used is refused" {
+  expect mistake_in("a,,1,2,1,2,B,0") == "load_m3: has to be more than 0, on line 2"
+  expect mistake_in("a,,-1,2,1,2,B,40") == "min_length_cm: can't be negative, on line 2"
+  expect mistake_in(",,1,2,1,2,B,40") == "grade: can't be blank, on line 2"
+  expect mistake_in("a,oak,1,2,1,2,B,40").starts_with("species: must be one of the allowed values")
+  expect mistake_in("a,,1,2") == "a row has a different number of cells than the header, on line 2"
+  expect mistake_in("a,,1,2,1,2,{each("", "..", "a/b", "a\\b", "a\tb")},40")
+    == "hauler: has to be usable as a file's name, on line 2"
+}
