@@ -29,6 +29,11 @@ pub data Row {
 
 Row is csv.Csv
 
+// What all of a grade's rows agree on.
+pub data Grade { name: Text, hauler: Hauler, load: Load }
+
+pub fn Row.as_grade(self) -> Grade { Grade { name: @grade, hauler: @hauler, load: @load_m3 } }
+
 pub type Mill { pub readonly rows: List<Row> }
 
 pub data BadTable { message: Text }
@@ -65,7 +70,7 @@ fn Row.mistake(self, earlier_rows: [Row]) -> Text? {
   if @min_top_mm > @max_top_mm { return "min_top_mm is above max_top_mm" }
   hauler_key = unicode.name_key(@hauler)
   for earlier in earlier_rows {
-    if earlier.grade == @grade and (earlier.hauler != @hauler or earlier.load_m3 != @load_m3) {
+    if earlier.grade == @grade and earlier.as_grade() != @as_grade() {
       return "an earlier row gives this grade another hauler or load"
     }
 

@@ -1,0 +1,50 @@
+import ./fixtures { calibration, cut, file_of, pole, small_table }
+import ./stems { StemFile }
+
+fn tally_of(files: [StemFile]) -> Tally {
+  var merged = Harvest.new()
+  for file in files { merged.add_file(file) }
+  count(merged, mill.parse(small_table))
+}
+
+fn Tally.summary(self) -> List<Text> {
+  @piles.map((id, pile) => "{id.landing} {id.grade?.name else "-"} {pile.logs} {pile.volume}")
+}
+
+test "a pile is one grade at one landing, whichever machine or row it comes from" {
+  tally = tally_of([
+    file_of([pole(1, 10, [cut(0, 400), cut(400, 700), cut(700, 800)])]),
+    file_of([pole(1, 10, [cut(0, 500)])], machine: 2),
+    file_of([pole(2, 10, [cut(0, 400)])], landing: "Gate"),
+  ])
+
+  expect tally.summary()
+    == ["Bridge saw 2 282744", "Bridge pulp 1 94248", "Bridge - 1 31416", "Gate saw 1 125664"]
+}
+
+test "a repeated tree's logs are counted once, and its faults are reported once" {
+  tree = pole(1, 10, [cut(0, 400), cut(700, 1001)])
+  tally = tally_of([file_of([tree]), file_of([tree], saved: 2000)])
+  expect tally.summary() == ["Bridge saw 1 125664"]
+  expect tally.left_out.map(log => (log.at, log.fault)) == [(1, :beyond_trunk)]
+  expect tally.revised.is_empty()
+}
+
+test "a calibration changes the grade of a later tree only" {
+  trees = [pole(1, 20, [cut(0, 400)]), pole(2, 21, [cut(0, 400)])]
+  expect tally_of([file_of(trees, [calibration(20, 500)])]).summary()
+    == ["Bridge saw 1 125664", "Bridge pulp 1 31416"]
+}
+
+test "a length calibration doesn't move a cut on or off the trunk" {
+  trees = [pole(1, 10, [cut(600, 1000)]), pole(2, 10, [cut(600, 1001)])]
+  tally = tally_of([file_of(trees, [calibration(0, 1000, length: each(900, 1100))])])
+  expect tally.left_out.map(log => log.tree.number) == [2]
+}
+
+test "a pile needs another load only when the last one is full" {
+  expect Pile { volume: 0 }.loads(40) == Loads { count: 0, last: 0 }
+  expect Pile { volume: 1 }.loads(40) == Loads { count: 1, last: 1 }
+  expect Pile { volume: 80_000_000 }.loads(40) == Loads { count: 2, last: 40_000_000 }
+  expect Pile { volume: 80_000_001 }.loads(40) == Loads { count: 3, last: 1 }
+}
