@@ -42,3 +42,5 @@ pub data StemFile {
   calibrations: List<Calibration>,
   sites: List<Site>,
 }
+
+pub fn time_text(time: Time) -> Text { "{Moment.from_seconds(time)}" }

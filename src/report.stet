@@ -1,0 +1,83 @@
+// Lays out a tally for the terminal.
+import unicode
+import ./cuts { Fault }
+import ./harvest { TreeId }
+import ./stems { Cut }
+import ./tally { LeftOut, Pile, PileId, Tally }
+import ./trunk { Volume }
+
+pub fn text(tally: Tally) -> Text {
+  var sections: List<Text> = [pile_table(tally)]
+  if not tally.left_out.is_empty() { sections.push(left_out_table(tally.left_out)) }
+  if not tally.revised.is_empty() { sections.push(revised_table(tally.revised)) }
+  sections.join("\n")
+}
+
+// Shows a volume in cubic meters, to the nearest liter.
+pub fn cubic_meters(volume: Volume) -> Text {
+  liters = (volume + 500) / 1000
+  "{liters / 1000}.{(liters % 1000).zero_pad(3)}"
+}
+
+// Orders the piles by landing and then by grade, with a landing's ungraded pile last.
+pub fn sorted_piles(tally: Tally) -> List<(PileId, Pile)> {
+  tally.piles
+    .map((id, pile) => (id, pile))
+    .sorted_by(((id, _)) => (id.landing, id.grade is none, id.grade?.name else ""))
+}
+
+fn pile_table(tally: Tally) -> Text {
+  var rows: List<List<Text>> = [
+    ["Landing", "Grade", "Hauler", "Logs", "m³", "Loads", "Last load m³"],
+  ]
+  var total = Pile {}, total_loads = 0
+  for (id, pile) in sorted_piles(tally) {
+    total.logs += pile.logs
+    total.volume += pile.volume
+    (logs, volume) = ("{pile.logs}", cubic_meters(pile.volume))
+    if id.grade is some(grade) {
+      loads = pile.loads(grade.load)
+      total_loads += loads.count
+      last = cubic_meters(loads.last)
+      rows.push([id.landing, grade.name, grade.hauler, logs, volume, "{loads.count}", last])
+    } else {
+      rows.push([id.landing, no_grade, "-", logs, volume, "-", "-"])
+    }
+  }
+
+  rows.push(["Total", "", "", "{total.logs}", cubic_meters(total.volume), "{total_loads}"])
+  unicode.format_table(rows, [:left, :left, :left, :right, :right, :right, :right])
+}
+
+pub const no_grade = "(no grade)"
+
+fn left_out_table(left_out: [LeftOut]) -> Text {
+  var rows: List<List<Text>> = [["Site", "Machine", "Tree", "Log", "Cut at cm", "Fault"]]
+  for log in left_out.sorted_by(log => (log.tree, log.at)) {
+    (machine, number) = ("{log.tree.machine}", "{log.tree.number}")
+    rows.push([log.site, machine, number, "{log.at + 1}", span(log.cut), describe(log.fault)])
+  }
+
+  "Left out of the loads: {left_out.size.with_noun("log", "logs")}\n"
+    + unicode.format_table(rows, [:left, :right, :right, :right, :right])
+}
+
+pub fn span(cut: Cut) -> Text { "{cut.start}-{cut.end}" }
+
+pub fn describe(fault: Fault) -> Text {
+  match fault {
+    :no_length => "doesn't end after it starts"
+    :beyond_trunk => "runs beyond the measured trunk"
+    :overlaps(other) => "overlaps log {other + 1}"
+  }
+}
+
+fn revised_table(trees: [TreeId]) -> Text {
+  var rows: List<List<Text>> = [["Machine", "Tree"]]
+  for id in trees.sorted() { rows.push(["{id.machine}", "{id.number}"]) }
+  "Repeated with changes, and counted as last saved: {trees.size.with_noun("tree", "trees")}\n"
+    + unicode.format_table(rows, [:right, :right])
+}
+
+expect [0, 499, 500, 12_345_678].map(volume => cubic_meters(volume))
+  == ["0.000", "0.000", "0.001", "12.346"]
