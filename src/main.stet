@@ -3,6 +3,7 @@ import cli
 import io
 import system
 import ./harvest { Harvest }
+import ./haulers { HaulerFile }
 import ./mill { Mill }
 import ./report
 import ./stem_file
@@ -17,10 +18,11 @@ type StemFiles = List<cli.File> where it.size > 0
 
 data TallyOptions {
   mill: cli.File,  // the mill's table of grades, as CSV
+  out: cli.File?,  // write a file for each hauler in this folder
 }
 
 Command is cli.Cli
-TallyOptions is cli.Cli { mill as "--mill TABLE" }
+TallyOptions is cli.Cli { mill as "--mill TABLE", out as "--out FOLDER" }
 
 // Each case holds the message for the user.
 type Failure = bad_input(Text) | write_failed(Text)
@@ -50,6 +52,13 @@ fn run(command: Command) -> u8 {
 fn run_tally(files: StemFiles, options: TallyOptions) -> u8 {
   grades = read_mill(options.mill)
   counted = tally.count(read_harvest(files), grades)
+  if options.out is some(folder) {
+    inputs = files + [options.mill]
+    save_hauler_files(folder.path(), haulers.files(counted, grades), inputs) catch io.Error(e) {
+      fail Failure.write_failed(e.unquoted())
+    }
+  }
+
   print(report.text(counted))
   if counted.left_out.is_empty() { 0 } else { logs_left_out_code }
 }
@@ -74,6 +83,22 @@ fn read_harvest(files: StemFiles) -> Harvest {
   }
 
   merged
+}
+
+fn save_hauler_files(folder: Path, files: [HaulerFile], inputs: [cli.File]) {
+  for file in files {
+    for input in inputs {
+      if io.is_same_file("{folder}/{file.name}", input.path()) {
+        fail Failure.bad_input("{input.text()}: a hauler's file would overwrite this input")
+      }
+    }
+  }
+
+  io.make_folders(folder)
+
+  // Without this, two runs at once could leave the haulers with files from different tallies.
+  _lock = io.lock("{folder}/")
+  for file in files { io.save("{folder}/{file.name}", file.contents) }
 }
 
 fn print(text: Str) {

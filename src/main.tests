@@ -1,5 +1,5 @@
 // These tests run the real main on a simulated machine.
-import server/scenarios { CommandResult, run_command, write_file }
+import server/scenarios { CommandResult, check_concurrent, read_file, run_command, write_file }
 import ./fixtures { calibration, cut, file_of, pole, small_table }
 import ./stems { StemFile }
 
@@ -83,5 +83,55 @@ test "one input that can't be used stops the whole tally" with scenarios {
     expect run_command("tally mon clash --mill mill.csv")
       == refusal("clash: machine 1 has two different calibrations at 1970-01-01T00:01:00.000Z")
     expect run_command(each("tally mon", "tally --mill mill.csv", "")).exit_code == 2
+  })
+}
+
+const hauler_header = "landing,grade,logs,volume_m3,loads,last_load_m3\r\n"
+
+test "each hauler's file has that hauler's piles only" with scenarios {
+  with_tool(() => {
+    expect run_command("tally mon tue --mill mill.csv --out a/b") == CommandResult { stdout: piles }
+    expect read_file("a/b/Berg.csv") == hauler_header + "Bridge,saw,2,0.251,2,0.001\r\n"
+    expect read_file("a/b/Lund.csv") == hauler_header + "Bridge,pulp,1,0.094,1,0.094\r\n"
+  })
+}
+
+test "a hauler with no piles isn't left with an old file" with scenarios {
+  with_tool(() => {
+    save("wed", file_of([pole(5, 10, [cut(0, 400), cut(700, 1001)])], landing: "=Gate, east"))
+    expect run_command("tally mon --mill mill.csv --out o").exit_code == 0
+    expect run_command("tally wed --mill mill.csv --out o").exit_code == 1
+    expect read_file("o/Lund.csv") == hauler_header
+
+    // The ' stops a spreadsheet from running the name as a formula. The csv library quotes the
+    // rest of such a row.
+    expect read_file("o/Berg.csv")
+      == hauler_header + `"'=Gate, east","saw","1","0.126","1","0.126"` + "\r\n"
+  })
+}
+
+test "no hauler's file is written if an input is bad, or would be overwritten" with scenarios {
+  with_tool(() => {
+    write_file("Lund.csv", small_table)
+    expect run_command("tally mon mill.csv --mill mill.csv --out .")
+      == refusal("mill.csv: it isn't a stem file")
+    expect run_command("tally mon --mill Lund.csv --out .")
+      == refusal("Lund.csv: a hauler's file would overwrite this input")
+    expect read_file("Lund.csv") == small_table
+    expect read_file("Berg.csv") is none
+  })
+}
+
+test "a folder that can't be written gives exit code 3" with scenarios {
+  with_tool(() => {
+    result = run_command("tally mon --mill mill.csv --out tue")
+    expect (result.exit_code, result.stdout) == (3, "")
+  })
+}
+
+test "two runs at once leave the files of one of them" with scenarios {
+  with_tool(() => {
+    save("wed", file_of([pole(5, 10, [cut(0, 400), cut(400, 700)])], landing: "Gate"))
+    check_concurrent("tally mon --mill mill.csv --out o", "tally wed --mill mill.csv --out o")
   })
 }
