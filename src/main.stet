@@ -6,6 +6,7 @@ import ./harvest { Harvest }
 import ./haulers { HaulerFile }
 import ./mill { Mill }
 import ./report
+import ./sample
 import ./stem_file
 import ./stems
 import ./tally
@@ -13,6 +14,7 @@ import ./tally
 // Works out the log piles and truckloads at each landing, from a harvester's stem files.
 type Command =
   | tally(files: StemFiles, TallyOptions)  // print each pile's volume and loads
+  | sample(SampleOptions)                  // make up two stem files and a mill's table
 
 type StemFiles = List<cli.File> where it.size > 0
 
@@ -21,7 +23,14 @@ data TallyOptions {
   out: cli.File?,  // write a file for each hauler in this folder
 }
 
+data SampleOptions {
+  out: cli.File,                  // write them in this folder
+  trees: sample.TreeCount = 600,  // how many trees to fell
+  seed: Int = 1,                  // the same seed gives the same trees
+}
+
 Command is cli.Cli
+SampleOptions is cli.Cli { out as "--out FOLDER" }
 TallyOptions is cli.Cli { mill as "--mill TABLE", out as "--out FOLDER" }
 
 // Each case holds the message for the user.
@@ -46,6 +55,7 @@ fn main() -> u8 {
 fn run(command: Command) -> u8 {
   match command {
     :tally(files, options) => run_tally(files, options)
+    :sample(options) => run_sample(options)
   }
 }
 
@@ -61,6 +71,26 @@ fn run_tally(files: StemFiles, options: TallyOptions) -> u8 {
 
   print(report.text(counted))
   if counted.left_out.is_empty() { 0 } else { logs_left_out_code }
+}
+
+fn run_sample(options: SampleOptions) -> u8 {
+  files = sample.files(options.trees, options.seed)
+  save_sample(options.out.path(), files) catch io.Error(e) {
+    fail Failure.write_failed(e.unquoted())
+  }
+
+  print("Wrote {files.map(((name, _)) => name).join(", ")}\n")
+  0
+}
+
+// This never replaces a file, since the folder may have a real mill.csv.
+fn save_sample(folder: Path, files: [(Text, List<u8>)]) {
+  for (name, _) in files {
+    if io.exists("{folder}/{name}") { fail io.error("{folder}/{name}", :exists) }
+  }
+
+  io.make_folders(folder)
+  for (name, contents) in files { io.save_new("{folder}/{name}", contents) }
 }
 
 fn read_mill(file: cli.File) -> Mill {

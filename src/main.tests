@@ -135,3 +135,20 @@ test "two runs at once leave the files of one of them" with scenarios {
     check_concurrent("tally mon --mill mill.csv --out o", "tally wed --mill mill.csv --out o")
   })
 }
+
+test "sample writes files that tally reads" with scenarios {
+  with_tool(() => {
+    expect run_command("sample --out s --trees 10")
+      == CommandResult { stdout: "Wrote early.stem, late.stem, mill.csv\n" }
+    expect run_command("tally s/early.stem s/late.stem --mill s/mill.csv").stdout
+      .contains("Left out of the loads: 3 logs")
+  })
+}
+
+test "sample writes nothing if one of its names is taken" with scenarios {
+  with_tool(() => {
+    expect run_command("sample --out . --trees 10").exit_code == 3
+    expect read_file("mill.csv") == small_table
+    expect scenarios.read_file_bytes("early.stem") is none
+  })
+}

@@ -1,0 +1,23 @@
+import ./harvest { Harvest }
+import ./mill
+import ./tally
+
+type FewTrees = Int where 10 <= it <= 60
+
+test "any sample has repeats and both kinds of fault, and each tree is counted once" (
+  tree_count: FewTrees,
+  seed: Int,
+) {
+  [(_, early), (_, late), (_, table)] = files(tree_count, seed) else panic("there are three files")
+  var merged = Harvest.new(), copies = 0
+  for file in [stem_file.decode(early), stem_file.decode(late)] {
+    copies += file.sites.sum(site => site.trees.size)
+    merged.add_file(file)
+  }
+
+  counted = tally.count(merged, mill.parse(table.utf8_lossy()))
+  expect copies > tree_count
+  expect merged.entries.size == tree_count
+  expect counted.revised.is_empty()
+  expect counted.left_out.map(log => log.fault) == [:overlaps(1), :overlaps(0), :beyond_trunk]
+}
