@@ -8,19 +8,25 @@ import ./mill { Mill }
 import ./report
 import ./sample
 import ./stem_file
-import ./stems
+import ./stems { TreeNumber }
 import ./tally
+import ./tree_view
 
 // Works out the log piles and truckloads at each landing, from a harvester's stem files.
 type Command =
   | tally(files: StemFiles, TallyOptions)  // print each pile's volume and loads
-  | sample(SampleOptions)                  // make up two stem files and a mill's table
+  | tree(number: TreeNumber, files: StemFiles, TreeOptions)  // show one tree's logs and shape
+  | sample(SampleOptions)  // make up two stem files and a mill's table
 
 type StemFiles = List<cli.File> where it.size > 0
 
 data TallyOptions {
   mill: cli.File,  // the mill's table of grades, as CSV
   out: cli.File?,  // write a file for each hauler in this folder
+}
+
+data TreeOptions {
+  mill: cli.File,  // the mill's table of grades, as CSV
 }
 
 data SampleOptions {
@@ -32,6 +38,7 @@ data SampleOptions {
 Command is cli.Cli
 SampleOptions is cli.Cli { out as "--out FOLDER" }
 TallyOptions is cli.Cli { mill as "--mill TABLE", out as "--out FOLDER" }
+TreeOptions is cli.Cli { mill as "--mill TABLE" }
 
 // Each case holds the message for the user.
 type Failure = bad_input(Text) | write_failed(Text)
@@ -55,6 +62,7 @@ fn main() -> u8 {
 fn run(command: Command) -> u8 {
   match command {
     :tally(files, options) => run_tally(files, options)
+    :tree(number, files, options) => run_tree(number, files, options)
     :sample(options) => run_sample(options)
   }
 }
@@ -71,6 +79,24 @@ fn run_tally(files: StemFiles, options: TallyOptions) -> u8 {
 
   print(report.text(counted))
   if counted.left_out.is_empty() { 0 } else { logs_left_out_code }
+}
+
+// If several machines have a tree with this number, it shows them all.
+fn run_tree(number: TreeNumber, files: StemFiles, options: TreeOptions) -> u8 {
+  grades = read_mill(options.mill)
+  merged = read_harvest(files)
+  ids = merged.entries.keys().filter(id => id.number == number).sorted()
+  if ids.is_empty() {
+    fail Failure.bad_input("there's no tree {number} in these files")
+  }
+
+  views = ids.map(id => {
+    stem = merged.entries[id].stem
+    tree_view.text(stem, merged.calibration_for(stem), grades)
+  })
+
+  print(views.join("\n"))
+  0
 }
 
 fn run_sample(options: SampleOptions) -> u8 {

@@ -1,7 +1,7 @@
 // These tests run the real main on a simulated machine.
 import server/scenarios { CommandResult, check_concurrent, read_file, run_command, write_file }
 import ./fixtures { calibration, cut, file_of, pole, small_table }
-import ./stems { StemFile }
+import ./stems { Reading, StemFile, Tree }
 
 fn save(name: Str, file: StemFile) { write_file(name, stem_file.encode(file)) }
 
@@ -150,5 +150,35 @@ test "sample writes nothing if one of its names is taken" with scenarios {
     expect run_command("sample --out . --trees 10").exit_code == 3
     expect read_file("mill.csv") == small_table
     expect scenarios.read_file_bytes("early.stem") is none
+  })
+}
+
+test "tree shows a tree's calibration, logs and shape" with scenarios {
+  with_tool(() => {
+    readings = List.filled_by(36, i => Reading(200 - 2 * i))
+    tree = Tree { ..pole(7, 120, [cut(0, 300), cut(300, 340), cut(340, 351)]), readings }
+    save("wed", file_of([tree], [calibration(60, 1050, length: 1010)]))
+    stdout = """
+      Tree        7 of machine 1, pine
+      Site        Ridge
+      Landing     Bridge
+      Measured    1970-01-01T00:02:00.000Z
+      Calibrated  1970-01-01T00:01:00.000Z, diameters × 1.050, lengths × 1.010
+
+      Log  Cut at cm  Length cm  Top mm     m³  Grade
+        1      0-300        303     147  0.077  pulp
+        2    300-340         40     138  0.006  (no grade)
+        3    340-351          -       -      -  left out: runs beyond the measured trunk
+
+      At cm  Diameter mm
+          0          210  ########################################
+        100          189  ####################################
+        200          168  ################################
+        300          147  ############################
+        350          136  ##########################
+
+      """
+    expect run_command("tree 7 mon wed --mill mill.csv") == CommandResult { stdout }
+    expect run_command("tree 7 mon --mill mill.csv") == refusal("there's no tree 7 in these files")
   })
 }
