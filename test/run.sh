@@ -23,3 +23,17 @@ expect_text err 'no such file or folder'
 
 expect_exit 0 "$PROGRAM" --help
 expect_text out usage
+
+# These are README.md's examples.
+expect_exit 0 "$PROGRAM" sample --out demo
+expect_exit 1 "$PROGRAM" tally demo/early.stem demo/late.stem --mill demo/mill.csv --out demo/haulers
+expect_text out 'Total                               2775  404.508     14'
+expect_text demo/haulers/berg.csv 'Bridge Road,pine saw,345,95.766,3,11.766'
+expect_exit 0 "$PROGRAM" tree 121 demo/early.stem --mill demo/mill.csv
+expect_text out 'left out: overlaps log 2'
+
+# A transfer that stopped early.
+head -c 50000 demo/late.stem > torn.stem
+expect_exit 2 "$PROGRAM" tally demo/early.stem torn.stem --mill demo/mill.csv
+expect_text err 'damaged or incomplete'
+[ ! -s out ]
