@@ -16,3 +16,33 @@
 5. The loads shown for a pile are enough to clear it, and no truck is sent for nothing.
 6. A hauler's file has all of that hauler's piles, and nobody else's.
 7. A damaged file is refused. It never turns into a smaller tally.
+
+## Other rules
+- A tree is known by its machine and its number. A machine that reused a number would have the two
+  trees taken for copies of one, and reported as changed.
+- Of two different copies of a tree that were saved in the same second, the one that's read last is
+  kept. Nothing else depends on the order of the files.
+- A calibration goes by its time, and not by which file it's in or where. It replaces the one before
+  it, and doesn't apply to a tree that was measured in the same second. Until a machine's first
+  calibration, sizes are taken as measured.
+- Two different calibrations of one machine in the same second stop the run, as a damaged file does.
+- Both of two overlapping logs are left out, even if one of them also runs beyond the trunk. Logs
+  that only meet don't overlap.
+- A log that doesn't end after it starts is reported and left out, and spoils no other log.
+- The measured trunk ends at its last diameter. Cut positions are checked and shown as measured,
+  before calibration.
+- Lengths and diameters are rounded down to a centimeter and a millimeter before grading. Nothing is
+  taken off for bark.
+- Volumes are shown to the nearest liter, so a column may not add up in its last digit. Loads are
+  worked out before that rounding.
+- A sound log that fits no row is in its landing's "(no grade)" pile. It counts toward the total
+  logs and volume, but has no hauler and no loads.
+- A load holds one pile's wood, and goes by volume alone.
+- Landings and grades are told apart by their exact spelling. Two haulers whose names differ only in
+  case are refused, and so is a name that's blank, begins with a dot, or has a slash, a backslash or
+  a control character.
+- A hauler with no piles gets a file with just the header. The file of a hauler who's no longer in
+  the table is left alone.
+- Each hauler's file is replaced whole. If a run fails partway, the rest are still the old ones
+  until it's run again. A hauler's file never replaces an input.
+- `sample` never replaces a file, and exits with 3 if one of its names is taken.
