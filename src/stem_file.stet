@@ -27,6 +27,13 @@ pub table Damage    | message: Str {
 }
 
 pub fn decode(bytes: [u8]) -> StemFile {
+  claim never panics
+
+  // A file is only accepted if its last four bytes are the checksum of all the others.
+  claim if succeeds {
+    bytes.size >= 4 and bytes.le32(bytes.size - 4) == crc.crc32(0, bytes[..bytes.size - 4])
+  }
+
   var input = cursor.new(checked_contents(bytes))
   read_file(edit input) catch cursor.Error(_) { fail Damage.broken_record }
 }

@@ -1,4 +1,5 @@
 import codec
+import ./plain_reader
 
 // The example in FORMAT.md, without its checksum.
 const example_hex = """
@@ -84,4 +85,57 @@ test "each kind of damage is named" {
   expect decode(rewritten(37, [0xea, 0x03])) fails :bad_reading_count
   expect decode(rewritten(39, [0xc2, 0x3e])) fails :bad_diameter
   expect decode(rewritten(41, [0xd7, 0x04])) fails :bad_diameter
+}
+
+// The checksum is right, as it would be from a faulty writer, so only the records can be refused.
+fn expect_plain_reading(contents: [u8]) {
+  bytes = with_checksum(copy contents)
+  decoded: StemFile? = decode(bytes) catch _ { none }
+  expect decoded == plain_reader.read(bytes)
+}
+
+test "any records under a right checksum are read as FORMAT.md says, or refused" (rest: List<u8>) {
+  // The drawn bytes begin at the header, a record, a site's name, a tree, a diameter or a log.
+  expect_plain_reading(example_contents()[..each(5, 13, 23, 28, 39, 44)] + rest)
+}
+
+test "so is the example with any one byte changed, or with its end cut off" {
+  var contents = example_contents()
+  at = each(0..contents.size)
+  expect_plain_reading(contents[..at])
+  for value in 0..256 {
+    contents[at] = u8(value)
+    expect_plain_reading(contents)
+  }
+}
+
+type Slip = change(at: u16, to: u8) | insert(at: u16, byte: u8) | drop(at: u16) | stop(at: u16)
+type Slips = List<Slip> where it.size <= 3
+
+test "so is any file with a few slips in it" (file: StemFile, slips: Slips) {
+  var contents = encode(file)
+  contents.truncate(contents.size - 4)
+  for slip in slips {
+    // Positions count back from the end, so that small numbers reach the trees and not the header.
+    last = contents.size - 1
+    if last < 0 { break }
+    match slip {
+      :change(at, to) => contents[last - at % contents.size] = to
+      :insert(at, byte) => contents.insert(last + 1 - at % contents.size, byte)
+      :drop(at) => _ = contents.remove(last - at % contents.size)
+      :stop(at) => contents.truncate(last - at % contents.size)
+    }
+  }
+
+  expect_plain_reading(contents)
+}
+
+test "a number that's too large for its field is refused, and doesn't wrap around" {
+  example = example_contents()
+  largest = List.filled(8, u8(0xff)) + [0xff, 0x01]
+  expect decode(with_checksum(example[..27] + largest + example[28..])) fails :broken_record
+
+  // The second diameter is 2^63 - 1 more than the first, and then 65536 more.
+  step: List<u8> = each([0xfe] + largest[1..], [0x80, 0x80, 0x08])
+  expect decode(with_checksum(example[..41] + step + example[42..])) fails :bad_diameter
 }
