@@ -1,131 +1,142 @@
-// Compares the path from bytes to piles with a slow model that's written from the spec's words. The
-// generated numbers are few, so that trees repeat, times tie and cuts overlap.
-import math { pi }
-import ./fixtures { calibration, cut, small_table }
+// Compares the path from bytes to piles with a slow model that's written from the spec's words.
+import ./drawn { Job, TableRow }
 import ./harvest { Harvest }
 import ./mill
 import ./stem_file
-import ./stems { Calibration, Cut, PerMille, Reading, Site, StemFile, Tree }
-import ./tally
+import ./stems { Cut, Site, StemFile, Tree }
+import ./tally { Tally }
 
-type Few = u8 where it <= 3
-type Meters = u8 where it <= 11
-
-data Log { start: Meters, length: Few }
-data Felling { number: Few, measured: Few, is_pine: Bool, is_thick: Bool, logs: Logs }
-
-data Export {
-  is_second_machine: Bool,
-  saved: Few,
-  at_gate: Bool,
-  calibrated: Few?,
-  trees: Fellings,
+// A pile's key is its landing and its grade's name, and its value is its logs' volumes.
+pub data Expected {
+  piles: Map<(Text, Text?), List<Int>> = Map(),
+  left_out: List<Reported> = [],
+  revised: List<(u32, u32)> = [],
 }
 
-type Logs = List<Log> where it.size <= 4
-type Fellings = List<Felling> where it.size <= 5
-type Exports = List<Export> where it.size <= 6
+pub data Reported { machine: u32, tree: u32, at: Int, site: Text, cut: Cut, fault: Text }
 
-// Each trunk is a cylinder that's 10 m long, and each log is 2 to 5 m.
-fn Felling.diameter_mm(self) -> Int {
-  if @is_thick { 280 } else { 190 }
-}
+data Mention { machine: u32, site: Text, landing: Text, tree: Tree }
 
-fn Log.cut(self) -> Cut { cut(u16(@start) * 100, (u16(@start) + @length + 2) * 100) }
-
-fn Export.machine(self) -> u32 {
-  if @is_second_machine { 2 } else { 1 }
-}
-
-fn Export.landing(self) -> Text {
-  if @at_gate { "Gate" } else { "Bridge" }
-}
-
-// A calibration's time decides its scales, so that no two contradict each other.
-fn calibration_at(at: Few) -> Calibration {
-  calibration(at, PerMille([900, 1100, 950, 1050][at]), PerMille([1000, 1020, 990, 1000][at]))
-}
-
-fn Export.bytes(self) -> List<u8> {
-  trees = @trees.map(tree => Tree {
-    number: tree.number,
-    measured: tree.measured,
-    species: if tree.is_pine { :pine } else { :birch },
-    readings: List.filled(101, Reading(tree.diameter_mm())),
-    cuts: tree.logs.map(log => log.cut()),
-  })
-
-  stem_file.encode(StemFile {
-    machine: @machine(),
-    saved: @saved,
-    calibrations: if @calibrated is some(at) { [calibration_at(at)] } else { [] },
-    sites: [Site { name: "Ridge", landing: @landing(), trees }],
-  })
-}
-
-data Expected { piles: Map<Text, List<F64>> = Map(), left_out: List<Text> = [] }
-
-fn model(exports: [Export]) -> Expected {
-  var last_copies = Map<(u32, Few), (Export, Felling)>()
-  for export in exports.sorted_by(export => export.saved) {
-    for tree in export.trees {
-      last_copies[(export.machine(), tree.number)] = (export, tree)
+pub fn expected_of(files: [StemFile], rows: [TableRow]) -> Expected {
+  var mentions = Map<(u32, u32), List<Mention>>()
+  for file in files.sorted_by(file => file.saved) {
+    for site in file.sites {
+      for tree in site.trees {
+        mention = Mention { machine: file.machine, site: site.name, landing: site.landing, tree }
+        mentions.get_or_insert((file.machine, tree.number), []).push(mention)
+      }
     }
   }
 
   var expected = Expected {}
-  for _, (export, tree) in last_copies {
-    var diameter_scale = 1000, length_scale = 1000
-    for at in 0..tree.measured {
-      if exports.any(other => other.machine() == export.machine() and other.calibrated == at) {
-        diameter_scale = calibration_at(at).scale.diameter
-        length_scale = calibration_at(at).scale.length
-      }
-    }
-
-    var claimants = List.filled(20, 0)  // How many logs claim each meter.
-    for log in tree.logs {
-      for edit n in claimants[log.start..][..log.length + 2] { n += 1 }
-    }
-
-    for at, log in tree.logs {
-      meters = Int(log.length) + 2
-      if log.start + meters > 10 or claimants[log.start..][..meters].any(n => n > 1) {
-        expected.left_out.push("{export.machine()} {tree.number} {at}")
-        continue
-      }
-
-      length = F64(meters * 100 * length_scale) / 1000.0
-      diameter = F64(tree.diameter_mm() * diameter_scale) / 1000.0
-      pile = "{export.landing()} {grade_of(tree.is_pine, length.floor(), diameter.floor())}"
-      expected.piles.get_or_insert(pile, []).push(pi * (diameter / 20.0).powi(2) * length)
-    }
+  for id in mentions.keys().sorted() {
+    last = mentions[id].last() else panic("a tree is only here if it's mentioned")
+    if mentions[id].any(other => other != last) { expected.revised.push(id) }
+    expected.add(last, scales_for(last, files), rows)
   }
 
   expected
 }
 
-// This is small_table.
-fn grade_of(is_pine: Bool, length: F64, diameter: F64) -> Str {
-  is_saw_length = 400.0 <= length <= 410.0 or 490.0 <= length <= 500.0
-  if is_pine and is_saw_length and 180.0 <= diameter <= 300.0 { return "saw" }
-  if 300.0 <= length <= 500.0 { "pulp" } else { "none" }
+// Goes through the seconds before the tree was measured. The diameter's scale comes first.
+fn scales_for(mention: Mention, files: [StemFile]) -> (Int, Int) {
+  var scales = (1000, 1000)
+  for second in 0..mention.tree.measured {
+    for file in files.filter(file => file.machine == mention.machine) {
+      for made in file.calibrations {
+        if made.at == second { scales = (Int(made.scale.diameter), Int(made.scale.length)) }
+      }
+    }
+  }
+
+  scales
 }
 
-test "the piles and the reported logs are the model's" (exports: Exports) {
-  var merged = Harvest.new()
-  for export in exports { merged.add_file(stem_file.decode(export.bytes())) }
-  counted = tally.count(merged, mill.parse(small_table))
-  expected = model(exports)
+fn Expected.add(edit self, mention: Mention, scales: (Int, Int), rows: [TableRow]) {
+  Mention { machine, site, landing, tree } = mention
+  for at, cut in tree.cuts {
+    if fault_of(tree, at) is some(fault) {
+      @left_out.push(Reported { machine, tree: tree.number, at, site, cut, fault })
+      continue
+    }
 
-  expect counted.left_out.map(log => "{log.tree.machine} {log.tree.number} {log.at}").sorted()
-    == expected.left_out.sorted()
+    length = (Int(cut.end) - cut.start) * scales.1 / 1000
+    top = diameter_at(tree, 2 * Int(cut.end)) * scales.0 / 20_000
+    row = rows.first_where(
+      row => (row.species else tree.species) == tree.species
+        and row.lengths.0 <= length <= row.lengths.1
+        and row.tops.0 <= top <= row.tops.1
+    )
+
+    @piles.get_or_insert((landing, row?.grade), []).push(volume_of(tree, cut, scales))
+  }
+}
+
+fn fault_of(tree: Tree, at: Size) -> Text? {
+  cut = tree.cuts[at]
+  if cut.start >= cut.end { return "doesn't end after it starts" }
+  if cut.end > 10 * (tree.readings.size - 1) { return "runs beyond the measured trunk" }
+  for other_at, other in tree.cuts {
+    for centimeter in other.start..other.end {
+      if other_at != at and cut.start <= centimeter < cut.end {
+        return "overlaps log {other_at + 1}"
+      }
+    }
+  }
+
+  none
+}
+
+// The position is in half centimeters, and the diameter in twentieths of a millimeter.
+fn diameter_at(tree: Tree, position: Int) -> Int {
+  (below, above) = (tree.readings[position / 20], tree.readings[position.ceil_div(20)])
+  20 * Int(below) + (Int(above) - below) * (position % 20)
+}
+
+// Simpson's rule on each centimeter, which is exact, to the nearest cubic centimeter. π is 355/113,
+// as in the program, and trunk.tests compares that with the real one.
+fn volume_of(tree: Tree, cut: Cut, scales: (Int, Int)) -> Int {
+  var squares: i128 = 0
+  for centimeter in Int(cut.start)..cut.end {
+    for half, weight in [1, 4, 1] {
+      squares += weight * diameter_at(tree, 2 * centimeter + half).pow(2)
+    }
+  }
+
+  numerator = squares * 355 * scales.0 * scales.0 * scales.1
+  denominator: i128 = 113 * 4 * 6 * 200 * 200 * 1_000_000_000
+  Int((2 * numerator + denominator) / (2 * denominator))
+}
+
+fn tally_of(files: [StemFile], rows: [TableRow]) -> Tally {
+  var merged = Harvest.new()
+  for file in files { merged.add_file(stem_file.decode(stem_file.encode(file))) }
+  tally.count(merged, mill.parse(drawn.table_text(rows)))
+}
+
+test "the piles, the reported logs and the changed trees are the model's" (seed: Int) {
+  Job { files, rows } = drawn.job(seed)
+  (counted, expected) = (tally_of(files, rows), expected_of(files, rows))
+
+  expect counted.left_out.map(log => (log.tree.machine, log.tree.number, Int(log.at))).sorted()
+    == expected.left_out.map(log => (log.machine, log.tree, log.at))
+  expect counted.revised.map(id => (id.machine, id.number)).sorted() == expected.revised
   expect counted.piles.size == expected.piles.size
   for id, pile in counted.piles {
-    volumes = expected.piles["{id.landing} {id.grade?.name else "none"}"]
-    expect pile.logs == volumes.size
-
-    // Each log's volume is rounded to a cubic centimeter, and uses 355/113 for π.
-    expect (F64(pile.volume) - volumes.sum()).abs() <= 0.55 * F64(pile.logs)
+    volumes = expected.piles[(id.landing, id.grade?.name)]
+    expect (pile.logs, pile.volume) == (volumes.size, volumes.sum())
   }
+}
+
+// Without this, a change to the draws could leave the comparison with little to compare.
+test "the drawn jobs often have each thing that the rules are about" {
+  jobs = List.filled_by(200, seed => drawn.job(seed))
+  results = jobs.map(job => expected_of(job.files, job.rows))
+  for fault in ["overlaps", "runs beyond", "doesn't end"] {
+    expect results.count(each => each.left_out.any(log => log.fault.starts_with(fault))) >= 20
+  }
+
+  expect results.count(each => each.revised.size >= 2) >= 20
+  expect results.count(each => each.piles.count(((_, grade), _) => grade is not none) >= 3) >= 20
+  expect results.count(each => each.piles.any((_, volumes) => volumes.size >= 3)) >= 20
 }

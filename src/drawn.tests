@@ -1,0 +1,112 @@
+// Draws stem files and a mill's table from a seed. The numbers that name things are few, so that
+// trees repeat, times tie and cuts overlap. Generated values of these types were too sparse for
+// that.
+import random { Rng }
+import ./fixtures { calibration, cut, table_header }
+import ./stems { Calibration, Cut, PerMille, Reading, Site, Species, StemFile, Tree }
+
+pub data Job { files: List<StemFile>, rows: List<TableRow> }
+
+pub data TableRow {
+  grade: Text,
+  species: Species?,
+  lengths: (Int, Int),
+  tops: (Int, Int),
+  hauler: Text,
+  load_liters: Int,
+}
+
+pub fn job(seed: Int) -> Job {
+  var rng = random.new(seed)
+
+  // Files pick from the same trees, so exact repeats are as common as changed ones. A calibration's
+  // machine and time decide its scales, so that no two contradict each other.
+  trees = List.filled_by(6, _ => draw_tree(edit rng))
+  calibrations = List.filled_by(2, _ => List.filled_by(4, at => draw_calibration(edit rng, at)))
+  files = List.filled_by(rng.between(1, 6), _ => {
+    machine = rng.between(1, 2)
+    StemFile {
+      machine: u32(machine),
+      saved: u32(rng.below(4)),
+      calibrations: picks(edit rng, calibrations[machine - 1], at_most: 2),
+      sites: List.filled_by(pick(edit rng, [0, 1, 2, 2, 3]), _ => Site {
+        name: pick(edit rng, ["Ridge", "Ridge", "Marsh"]),
+        landing: pick(edit rng, ["Bridge", "Bridge", "Gate"]),
+        trees: picks(edit rng, trees, at_most: 5),
+      }),
+    }
+  })
+
+  Job { files, rows: draw_rows(edit rng) }
+}
+
+fn pick<T: Copy>(edit rng: Rng, choices: [T]) -> T { choices[rng.below(choices.size)] }
+
+fn picks<T: Copy>(edit rng: Rng, choices: [T], at_most: Int) -> List<T> {
+  List.filled_by(rng.between(0, at_most), _ => pick(edit rng, choices))
+}
+
+// Mostly 0, so that sizes land on a limit, and otherwise just beside it or well away from it.
+fn nudge(edit rng: Rng) -> Int { pick(edit rng, [0, 0, 0, 0, -1, 1, 10, rng.between(-9, 60)]) }
+
+// The trunk is about 10 m long, and may be a cylinder, taper or have bumps.
+fn draw_tree(edit rng: Rng) -> Tree {
+  butt_mm = pick(edit rng, [190, 280]) + nudge(edit rng)
+  (taper, bump) = (rng.below(3), pick(edit rng, [0, 0, 9]))
+  readings = List.filled_by(
+    101 + nudge(edit rng),
+    i => Reading(max(butt_mm - i * taper / 2 + rng.between(-bump, bump), 1)),
+  )
+
+  var cuts = List<Cut>(), end = 0
+  for _ in 0..rng.between(0, 5) {
+    start = max((if rng.below(6) == 0 { rng.below(12) * 100 } else { end }) + nudge(edit rng), 0)
+    end = max(start + pick(edit rng, [0, 2, 2, 3, 3, 4, 4, 5]) * 100 + nudge(edit rng), 0)
+    cuts.insert(rng.between(0, cuts.size), cut(u16(start), u16(end)))
+  }
+
+  species = draw_species(edit rng)
+  Tree { number: u32(rng.below(5)), measured: u32(rng.below(5)), species, readings, cuts }
+}
+
+fn draw_species(edit rng: Rng) -> Species {
+  if rng.below(2) == 0 { :pine } else { pick(edit rng, Species.all) }
+}
+
+fn draw_calibration(edit rng: Rng, at: Int) -> Calibration {
+  diameter = pick(edit rng, [900, 950, 1000, 1050, 1100, rng.between(500, 1500)])
+  length = pick(edit rng, [990, 1000, 1000, 1020, rng.between(500, 1500)])
+  calibration(u32(at), PerMille(diameter), PerMille(length))
+}
+
+// The rows overlap, a grade may have several, and a hauler may have several grades.
+fn draw_rows(edit rng: Rng) -> List<TableRow> {
+  grades = ["saw", "pulp", "pole", "veneer"].map(
+    grade => (grade, pick(edit rng, ["Berg", "Bergman", "Lund"]), pick(edit rng, [40, 250, 40_000]))
+  )
+
+  List.filled_by(rng.between(1, 10), _ => {
+    (grade, hauler, load_liters) = pick(edit rng, grades)
+    (length, top) = (rng.between(2, 4) * 100, pick(edit rng, [0, 50, 50, 180, 190, 280]))
+    TableRow {
+      grade,
+      species: if rng.below(3) > 0 { none } else { draw_species(edit rng) },
+      lengths: (length, length + pick(edit rng, [0, 10, 100, 100, 300])),
+      tops: (top, top + pick(edit rng, [0, 90, 140, 550, 550])),
+      hauler,
+      load_liters,
+    }
+  })
+}
+
+pub fn table_text(rows: [TableRow]) -> Text {
+  var text: Text = table_header
+  for row in rows {
+    species = row.species.map(wanted => wanted.name) else ""
+    limits = "{row.lengths.0},{row.lengths.1},{row.tops.0},{row.tops.1}"
+    load = "{row.load_liters / 1000}.{(row.load_liters % 1000).zero_pad(3)}"
+    text.add("{row.grade},{species},{limits},{row.hauler},{load}\n")
+  }
+
+  text
+}
