@@ -16,6 +16,8 @@ pub data TableRow {
   load_liters: Int,
 }
 
+pub const haulers: List<Text> = ["Berg", "Bergman", "Lund"]
+
 pub fn job(seed: Int) -> Job {
   var rng = random.new(seed)
 
@@ -82,7 +84,7 @@ fn draw_calibration(edit rng: Rng, at: Int) -> Calibration {
 // The rows overlap, a grade may have several, and a hauler may have several grades.
 fn draw_rows(edit rng: Rng) -> List<TableRow> {
   grades = ["saw", "pulp", "pole", "veneer"].map(
-    grade => (grade, pick(edit rng, ["Berg", "Bergman", "Lund"]), pick(edit rng, [40, 250, 40_000]))
+    grade => (grade, pick(edit rng, haulers), pick(edit rng, [40, 250, 40_000]))
   )
 
   List.filled_by(rng.between(1, 10), _ => {

@@ -1,6 +1,8 @@
 // These tests run the real main on a simulated machine.
 import server/scenarios { CommandResult, check_concurrent, read_file, run_command, write_file }
+import ./drawn { Job }
 import ./fixtures { calibration, cut, file_of, pole, small_table }
+import ./model
 import ./stems { Reading, StemFile, Tree }
 
 fn save(name: Str, file: StemFile) { write_file(name, stem_file.encode(file)) }
@@ -93,6 +95,61 @@ test "each hauler's file has that hauler's piles only" with scenarios {
     expect run_command("tally mon tue --mill mill.csv --out a/b") == CommandResult { stdout: piles }
     expect read_file("a/b/Berg.csv") == hauler_header + "Bridge,saw,2,0.251,2,0.001\r\n"
     expect read_file("a/b/Lund.csv") == hauler_header + "Bridge,pulp,1,0.094,1,0.094\r\n"
+  })
+}
+
+// Saves a drawn job's inputs, and returns the command that tallies them.
+fn save_job(job: Job) -> Text {
+  write_file("mill.csv", drawn.table_text(job.rows))
+  for at, file in job.files { save("f{at}", file) }
+  "tally {List.filled_by(job.files.size, at => "f{at}").join(" ")} --mill mill.csv --out o"
+}
+
+test "what's printed and each hauler's file are the model's" (seed: Int) with scenarios {
+  with_tool(() => {
+    job = drawn.job(seed)
+    expected = model.expected_of(job.files, job.rows)
+    result = run_command(save_job(job))
+
+    expect result.stdout.lines().map(line => line.words().list().join(" "))
+      == expected.printed(job.rows)
+    expect (result.exit_code, result.stderr)
+      == (if expected.left_out.is_empty() { 0 } else { 1 }, "")
+    for hauler in drawn.haulers {
+      expect read_file("o/{hauler}.csv") == expected.hauler_file(hauler, job.rows)
+    }
+  })
+}
+
+test "damage to any of the files stops the run before it prints or saves" (
+  seed: Int,
+  which: u8,
+  position: u16,
+  is_cut_short: Bool,
+) with scenarios {
+  with_tool(() => {
+    job = drawn.job(seed)
+    command = save_job(job)
+    at = which % job.files.size
+    var bytes = stem_file.encode(job.files[at])
+    damaged_at = position % bytes.size
+    if is_cut_short { bytes.truncate(damaged_at) } else { bytes[damaged_at] ^= 0x10 }
+    write_file("f{at}", bytes)
+
+    result = run_command(command)
+    expect (result.exit_code, result.stdout) == (2, "")
+    expect result.stderr.starts_with("stemtally: f{at}: ")
+    expect drawn.haulers.all(hauler => read_file("o/{hauler}.csv") is none)
+  })
+}
+
+test "a crash or a failing disk never leaves part of a hauler's file" with scenarios {
+  with_tool(() => {
+    // There's one hauler, since the files aren't replaced all at once.
+    write_file("mill.csv", small_table.replace("Lund", "Berg"))
+    save("wed", file_of([pole(5, 10, [cut(0, 400)])], landing: "Gate"))
+    expect run_command("tally wed --mill mill.csv --out o").exit_code == 0
+    scenarios.check_all_or_nothing("tally mon --mill mill.csv --out o")
   })
 }
 

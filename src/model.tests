@@ -1,7 +1,10 @@
-// Compares the path from bytes to piles with a slow model that's written from the spec's words.
+// A slow model of the tally, written from the spec's words. The tests here compare it with the path
+// from bytes to piles, and main.tests compares it with what's printed and saved.
+import random
 import ./drawn { Job, TableRow }
 import ./harvest { Harvest }
 import ./mill
+import ./report
 import ./stem_file
 import ./stems { Cut, Site, StemFile, Tree }
 import ./tally { Tally }
@@ -108,6 +111,76 @@ fn volume_of(tree: Tree, cut: Cut, scales: (Int, Int)) -> Int {
   Int((2 * numerator + denominator) / (2 * denominator))
 }
 
+data Line { landing: Text, logs: Int, volume: Int, haulage: Haulage? }
+data Haulage { grade: Text, hauler: Text, loads: Int, last_load: Int }
+
+// Fills one truck after another from each pile.
+fn Expected.lines(self, rows: [TableRow]) -> List<Line> {
+  @piles.keys().sorted_by(((landing, grade)) => (landing, grade else "~")).map(key => {
+    volumes = @piles[key]
+    haulage = rows.first_where(row => row.grade == key.1).map(row => {
+      var waiting = volumes.sum(), loads = 0, last_load = 0
+      while waiting > 0 {
+        last_load = min(waiting, row.load_liters * 1000)
+        waiting -= last_load
+        loads += 1
+      }
+
+      Haulage { grade: row.grade, hauler: row.hauler, loads, last_load }
+    })
+
+    Line { landing: key.0, logs: volumes.size, volume: volumes.sum(), haulage }
+  })
+}
+
+fn shown(cubic_cm: Int) -> Text { ((F64(cubic_cm) / 1000.0).round() / 1000.0).to_fixed(3) }
+
+// Returns the lines that `tally` prints, with one space between their words.
+pub fn Expected.printed(self, rows: [TableRow]) -> List<Text> {
+  lines = @lines(rows)
+  var out: List<Text> = ["Landing Grade Hauler Logs m³ Loads Last load m³"]
+  for line in lines {
+    amounts = "{line.logs} {shown(line.volume)}"
+    out.push(match line.haulage {
+      some(by) => "{line.landing} {by.grade} {by.hauler} {amounts} {by.loads} {shown(by.last_load)}"
+      none => "{line.landing} (no grade) - {amounts} - -"
+    })
+  }
+
+  (logs, volume) = (lines.sum(line => line.logs), lines.sum(line => line.volume))
+  out.push("Total {logs} {shown(volume)} {lines.sum(line => line.haulage?.loads else 0)}")
+
+  if not @left_out.is_empty() {
+    count = @left_out.size.with_noun("log", "logs")
+    out.append(["", "Left out of the loads: {count}", "Site Machine Tree Log Cut at cm Fault"])
+    for Reported { machine, tree, at, site, cut, fault } in @left_out {
+      out.push("{site} {machine} {tree} {at + 1} {cut.start}-{cut.end} {fault}")
+    }
+  }
+
+  if not @revised.is_empty() {
+    count = @revised.size.with_noun("tree", "trees")
+    out.append(["", "Repeated with changes, and counted as last saved: {count}", "Machine Tree"])
+    for (machine, tree) in @revised { out.push("{machine} {tree}") }
+  }
+
+  out
+}
+
+// Returns none for a hauler who isn't in the table.
+pub fn Expected.hauler_file(self, hauler: Str, rows: [TableRow]) -> Text? {
+  if not rows.any(row => row.hauler == hauler) { return none }
+  var text: Text = "landing,grade,logs,volume_m3,loads,last_load_m3\r\n"
+  for line in @lines(rows) {
+    if line.haulage is some(by) and by.hauler == hauler {
+      amounts = "{line.logs},{shown(line.volume)},{by.loads},{shown(by.last_load)}"
+      text.add("{line.landing},{by.grade},{amounts}\r\n")
+    }
+  }
+
+  text
+}
+
 fn tally_of(files: [StemFile], rows: [TableRow]) -> Tally {
   var merged = Harvest.new()
   for file in files { merged.add_file(stem_file.decode(stem_file.encode(file))) }
@@ -128,6 +201,21 @@ test "the piles, the reported logs and the changed trees are the model's" (seed:
   }
 }
 
+// The order of the files can only matter if a machine saved two of them in the same second.
+fn has_tie(files: [StemFile]) -> Bool {
+  Set.of(files.map(file => (file.machine, file.saved))).size < files.size
+}
+
+test "reordering and repeating files changes nothing, unless files tie" (seed: Int, order: Int) {
+  Job { files, rows } = drawn.job(seed)
+  var rng = random.new(order), mixed = files + files.filter(_ => rng.below(2) == 0)
+  rng.shuffle(edit mixed)
+  (before, after) = (tally_of(files, rows), tally_of(mixed, rows))
+
+  expect after.revised.sorted() == before.revised.sorted()
+  if not has_tie(files) { expect report.text(after) == report.text(before) }
+}
+
 // Without this, a change to the draws could leave the comparison with little to compare.
 test "the drawn jobs often have each thing that the rules are about" {
   jobs = List.filled_by(200, seed => drawn.job(seed))
@@ -137,6 +225,8 @@ test "the drawn jobs often have each thing that the rules are about" {
   }
 
   expect results.count(each => each.revised.size >= 2) >= 20
+  untied = jobs.filter(job => job.files.size >= 2 and not has_tie(job.files))
+  expect untied.count(job => not expected_of(job.files, job.rows).revised.is_empty()) >= 20
   expect results.count(each => each.piles.count(((_, grade), _) => grade is not none) >= 3) >= 20
   expect results.count(each => each.piles.any((_, volumes) => volumes.size >= 3)) >= 20
 }
