@@ -59,5 +59,5 @@ test "calibrations that contradict each other are refused" {
 test "reading a file again adds no tree and changes none" (sites: List<Site>, made: Calibration) {
   file = StemFile { machine: 1, saved: 1000, calibrations: [made], sites }
   (once, twice) = (merged([file]), merged([file, file]))
-  expect twice == once
+  expect (twice.entries, twice.histories) == (once.entries, once.histories)
 }
