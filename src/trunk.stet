@@ -1,7 +1,7 @@
 // A trunk's shape, and the sizes of the logs cut from it. The trunk is round, and tapers evenly
 // from each reading to the next. Positions are as the machine measured them, and sizes are
 // calibrated. The arithmetic is in integers, and each size is rounded once, at the end.
-import ./stems { Calibration, Cut, Readings, Scale, Tree, step_cm }
+import ./stems { Calibration, Cut, Reading, Readings, Scale, Tree, step_cm }
 
 pub type Volume = Int where it >= 0  // Cubic centimeters.
 
@@ -9,9 +9,48 @@ pub type Volume = Int where it >= 0  // Cubic centimeters.
 // minimum.
 pub data Dimensions { length_cm: Int, top_mm: Int, volume: Volume }
 
-pub type Trunk { readings: Readings, scale: Scale }
+pub type Trunk { pub readonly readings: Readings, pub readonly scale: Scale }
+
+// Until a machine is calibrated, sizes are taken as measured.
+pub spec fn scale_of(calibration: Calibration?) -> Scale {
+  if calibration is some(made) { made.scale } else { Scale { diameter: 1000, length: 1000 } }
+}
+
+// The uncalibrated diameter, in tenths of a millimeter, on the line from one reading to the next.
+pub spec fn taper(readings: [Reading], position: Int) -> Int {
+  if position < 0 { return 0 }
+  below = Int(readings.get(position / 10) else 0)
+  above = Int(readings.get(position / 10 + 1) else 0)
+  10 * below + (above - below) * (position % 10)
+}
+
+pub spec fn length_of(scale: Scale, cut: Cut) -> Int { (cut.end - cut.start) * scale.length / 1000 }
+
+pub spec fn top_of(readings: [Reading], scale: Scale, cut: Cut) -> Int {
+  taper(readings, cut.end) * scale.diameter / 10_000
+}
+
+// The wood between two positions, a centimeter at a time, in units of π / 120,000 cubic
+// centimeters.
+spec fn slices(readings: [Reading], start: Int, end: Int) -> Int {
+  decreases max(end - start, 0)
+
+  if end <= start { return 0 }
+  (a, b) = (taper(readings, end - 1), taper(readings, end))
+  slices(readings, start, end - 1) + a * a + a * b + b * b
+}
+
+// A log's calibrated volume, to the nearest cubic centimeter.
+pub spec fn volume_of(readings: [Reading], scale: Scale, cut: Cut) -> Int {
+  scaled =
+    slices(readings, cut.start, cut.end) * (355 * (scale.diameter * scale.diameter * scale.length))
+  divisor = 113 * 120_000 * 1_000_000_000
+  (scaled + divisor / 2) / divisor
+}
 
 pub fn Trunk.new(tree: Tree, calibration: Calibration?) -> Trunk {
+  claim result.readings == tree.readings and result.scale == scale_of(calibration)
+
   scale = calibration?.scale else Scale { diameter: 1000, length: 1000 }
   Trunk { readings: tree.readings, scale }
 }
@@ -32,6 +71,7 @@ fn Trunk.fine_diameter(self, position: Int) -> Int {
   require 0 <= position <= @end()
 
   claim 0 < result <= stems.max_diameter_mm * step_cm
+  claim result == taper(@readings, position)
 
   (index, past) = (position / step_cm, position % step_cm)
   if past == 0 { return Int(@readings[index]) * step_cm }
@@ -40,6 +80,10 @@ fn Trunk.fine_diameter(self, position: Int) -> Int {
 
 pub fn Trunk.measure(self, cut: Cut) -> Dimensions {
   proved require cut.start < cut.end <= @end()
+
+  claim result.length_cm == length_of(@scale, cut)
+  claim result.top_mm == top_of(@readings, @scale, cut)
+  claim result.volume == volume_of(@readings, @scale, cut)
 
   Dimensions {
     length_cm: @true_length_cm(cut.end - cut.start),
@@ -53,10 +97,15 @@ pub fn Trunk.measure(self, cut: Cut) -> Dimensions {
 fn Trunk.volume(self, cut: Cut) -> Volume {
   require cut.start < cut.end <= @end()
 
+  claim result == volume_of(@readings, @scale, cut)
+
   var sum = 0, from = Int(cut.start)
   while from < cut.end {
+    invariant cut.start <= from <= cut.end and sum == slices(@readings, cut.start, from)
+
     to = min((from / step_cm + 1) * step_cm, Int(cut.end))
     (a, b) = (@fine_diameter(from), @fine_diameter(to))
+    proof piece_is_its_slices(@readings, cut.start, from, to)
     sum += (to - from) * (a * a + a * b + b * b)
     from = to
   }
@@ -65,4 +114,22 @@ fn Trunk.volume(self, cut: Cut) -> Volume {
   scaling = Int(@scale.diameter) * @scale.diameter * @scale.length
   sum.mul_div(355 * scaling, 113 * 12 * 100 * 100 * 1_000_000_000, :half_up)
     else panic("the largest trunk is less than 5,000 cubic meters")
+}
+
+// Between two readings, one cone has the same volume as its slices.
+proof fn piece_is_its_slices(readings: [Reading], start: Int, from: Int, to: Int) {
+  require 0 <= start <= from <= to <= (from / 10 + 1) * 10
+  decreases to - from
+
+  spec a = taper(readings, from)
+  spec b = taper(readings, to)
+  claim slices(readings, start, to)
+    == slices(readings, start, from) + (to - from) * (a * a + a * b + b * b)
+
+  if to > from {
+    piece_is_its_slices(readings, start, from, to - 1)
+    step = Int(readings.get(from / 10 + 1) else 0) - Int(readings.get(from / 10) else 0)
+    prove b == a + step * (to - from)
+    prove taper(readings, to - 1) == a + step * (to - from - 1)
+  }
 }
