@@ -83,21 +83,29 @@ fn Row.mistake(self, earlier_rows: [Row]) -> Text? {
   none
 }
 
-spec fn meets(row: Row, species: Species, log: Dimensions) -> Bool {
+pub spec fn meets(row: Row, species: Species, length_cm: Int, top_mm: Int) -> Bool {
   (if row.species is some(wanted) { wanted == species })
-    and log.length_cm >= row.min_length_cm
-    and log.length_cm <= row.max_length_cm
-    and log.top_mm >= row.min_top_mm
-    and log.top_mm <= row.max_top_mm
+    and length_cm >= row.min_length_cm
+    and length_cm <= row.max_length_cm
+    and top_mm >= row.min_top_mm
+    and top_mm <= row.max_top_mm
+}
+
+pub spec fn Mill.grade_for(self, species: Species, length_cm: Int, top_mm: Int) -> Grade? {
+  row = @rows[try @rows.find_where(row => meets(row, species, length_cm, top_mm))]
+  Grade { name: row.grade, hauler: row.hauler, load: row.load_m3 }
 }
 
 // Returns the position of the first row that takes this log.
 pub fn Mill.row_for(self, species: Species, log: Dimensions) -> Size? {
-  claim (result is none) == every row in @rows { not meets(row, species, log) }
+  claim (result is none)
+    == every row in @rows { not meets(row, species, log.length_cm, log.top_mm) }
   claim if result is some(at) {
     at < @rows.size
-      and meets(@rows[at], species, log)
-      and every earlier in 0..at { not meets(@rows[earlier], species, log) }
+      and meets(@rows[at], species, log.length_cm, log.top_mm)
+      and every earlier in 0..at {
+        not meets(@rows[earlier], species, log.length_cm, log.top_mm)
+      }
   }
 
   @rows.find_where(

@@ -1,17 +1,36 @@
 // Sorts every log of a harvest into a pile, or into the list of those that are left out.
 import ./cuts { Fault }
-import ./harvest { Harvest, Stem, TreeId }
+import ./harvest { Entry, Harvest, Stem, TreeId }
 import ./mill { Grade, Load, Mill }
-import ./stems { Cut, Name }
-import ./trunk { Dimensions, Trunk, Volume }
+import ./stems { Cut, Name, Scale, Tree }
+import ./trunk { Dimensions, Trunk, Volume, length_of, scale_of, taper, top_of, volume_of }
 
 // A sound log that no row of the table takes has no grade.
 pub type Verdict = left_out(Fault) | counted(dimensions: Dimensions, grade: Grade?)
 
+spec fn grade_of(tree: Tree, scale: Scale, cut: Cut, mill: Mill) -> Grade? {
+  mill.grade_for(tree.species, length_of(scale, cut), top_of(tree.readings, scale, cut))
+}
+
 pub fn judge(stem: Stem, trunk: Trunk, at: Size, mill: Mill) -> Verdict {
   require at < stem.tree.cuts.size
+  proved require trunk.readings == stem.tree.readings
 
+  spec cut = stem.tree.cuts[at]
   claim (result is :counted(_, _)) == cuts.is_sound(stem.tree.cuts, at, trunk.end())
+  claim if result is :counted(dimensions, grade) {
+    dimensions.volume == volume_of(stem.tree.readings, trunk.scale, cut)
+      and grade == grade_of(stem.tree, trunk.scale, cut, mill)
+  }
+
+  // The mill is never sent a log that's too short or too thin for its grade, even by a fraction.
+  claim if result is :counted(_, some(grade)) {
+    any row in mill.rows {
+      row.grade == grade.name
+        and (cut.end - cut.start) * trunk.scale.length >= row.min_length_cm * 1000
+        and taper(stem.tree.readings, cut.end) * trunk.scale.diameter >= row.min_top_mm * 10_000
+    }
+  }
 
   if cuts.fault(stem.tree.cuts, at, trunk.end()) is some(fault) { return :left_out(fault) }
   dimensions = trunk.measure(stem.tree.cuts[at])
@@ -27,6 +46,60 @@ pub data Tally {
   piles: Map<PileId, Pile> = Map(),
   left_out: List<LeftOut> = [],
   revised: List<TreeId> = [],
+}
+
+spec fn Tally.logs_in(self, id: PileId) -> Int { @piles.get(id)?.logs else 0 }
+spec fn Tally.volume_in(self, id: PileId) -> Int { @piles.get(id)?.volume else 0 }
+
+spec fn is_sound(tree: Tree, at: Int) -> Bool {
+  cuts.is_sound(tree.cuts, at, (tree.readings.size - 1) * 10)
+}
+
+// The log is sound, and has this pile's landing and grade.
+spec fn belongs(id: PileId, stem: Stem, scale: Scale, at: Int, mill: Mill) -> Bool {
+  is_sound(stem.tree, at)
+    and id.landing == stem.landing
+    and id.grade == grade_of(stem.tree, scale, stem.tree.cuts[at], mill)
+}
+
+// What the stem's first `count` logs add to a pile.
+spec fn logs_for(id: PileId, stem: Stem, scale: Scale, count: Int, mill: Mill) -> Int {
+  range_list(0, count).count(at => belongs(id, stem, scale, at, mill))
+}
+
+spec fn volume_for(id: PileId, stem: Stem, scale: Scale, count: Int, mill: Mill) -> Int {
+  range_list(0, count).sum(at => if belongs(id, stem, scale, at, mill) {
+    volume_of(stem.tree.readings, scale, stem.tree.cuts[at])
+  } else {
+    0
+  })
+}
+
+// What all of these trees add to a pile, each under its own calibration.
+spec fn logs_due(
+  id: PileId,
+  entries: [MapEntry<TreeId, Entry>],
+  harvest: Harvest,
+  mill: Mill,
+) -> Int {
+  entries.sum(entry => {
+    stem = entry.value.stem
+    scale = scale_of(harvest.calibration_for(stem))
+    logs_for(id, stem, scale, stem.tree.cuts.size, mill)
+  })
+}
+
+spec fn volume_due(
+  id: PileId,
+  entries: [MapEntry<TreeId, Entry>],
+  harvest: Harvest,
+  mill: Mill,
+) -> Int {
+  entries.sum(entry => {
+    stem = entry.value.stem
+    scale = scale_of(harvest.calibration_for(stem))
+    volume_for(id, stem, scale, stem.tree.cuts.size, mill)
+  })
 }
 
 spec fn Tally.piled_logs(self) -> Int { @piles.values().sum(pile => pile.logs) }
@@ -46,8 +119,25 @@ pub fn count(harvest: Harvest, mill: Mill) -> Tally {
   claim result.piled_logs() + result.left_out.size
     == harvest.entries.values().sum(entry => entry.stem.tree.cuts.size)
 
+  // Each pile has the sound logs of its landing and grade, once each, as calibrated, and no others.
+  spec entries = harvest.entries.entry_list()
+  claim every id: PileId { result.logs_in(id) == logs_due(id, entries, harvest, mill) }
+  claim every id: PileId {
+    result.volume_in(id) == volume_due(id, entries, harvest, mill)
+  }
+
   var tally = Tally {}
   for id, entry in harvest.entries {
+    invariant every pile: PileId {
+      tally.logs_in(pile) + logs_due(pile, _rest.entry_list(), harvest, mill)
+        == logs_due(pile, entries, harvest, mill)
+    }
+
+    invariant every pile: PileId {
+      tally.volume_in(pile) + volume_due(pile, _rest.entry_list(), harvest, mill)
+        == volume_due(pile, entries, harvest, mill)
+    }
+
     tally.add(entry.stem, Trunk.new(entry.stem.tree, harvest.calibration_for(entry.stem)), mill)
     if entry.is_revised { tally.revised.push(id) }
   }
@@ -56,15 +146,31 @@ pub fn count(harvest: Harvest, mill: Mill) -> Tally {
 }
 
 fn Tally.add(edit self, stem: Stem, trunk: Trunk, mill: Mill) {
-  proved require trunk.end() == (stem.tree.readings.size - 1) * 10
+  proved require trunk.readings == stem.tree.readings
 
   claim @piled_logs() == (old self).piled_logs() + sound_logs(stem, stem.tree.cuts.size)
   claim @piled_logs() + @left_out.size
     == (old self).piled_logs() + (old @left_out).size + stem.tree.cuts.size
+  claim every id: PileId {
+    @logs_in(id)
+      == (old self).logs_in(id) + logs_for(id, stem, trunk.scale, stem.tree.cuts.size, mill)
+  }
+
+  claim every id: PileId {
+    @volume_in(id)
+      == (old self).volume_in(id) + volume_for(id, stem, trunk.scale, stem.tree.cuts.size, mill)
+  }
 
   for at, cut in stem.tree.cuts {
     invariant @piled_logs() == (old self).piled_logs() + sound_logs(stem, at)
     invariant @piled_logs() + @left_out.size == (old self).piled_logs() + (old @left_out).size + at
+    invariant every id: PileId {
+      @logs_in(id) == (old self).logs_in(id) + logs_for(id, stem, trunk.scale, at, mill)
+    }
+
+    invariant every id: PileId {
+      @volume_in(id) == (old self).volume_in(id) + volume_for(id, stem, trunk.scale, at, mill)
+    }
 
     match judge(stem, trunk, at, mill) {
       :left_out(fault) =>

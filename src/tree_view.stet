@@ -38,6 +38,8 @@ fn heading(stem: Stem, calibration: Calibration?) -> Text {
 fn factor(scale: PerMille) -> Text { "{scale / 1000}.{(scale % 1000).zero_pad(3)}" }
 
 fn log_table(stem: Stem, trunk: Trunk, mill: Mill) -> Text {
+  proved require trunk.readings == stem.tree.readings
+
   var rows: List<List<Text>> = [["Log", "Cut at cm", "Length cm", "Top mm", "m³", "Grade"]]
   for at, cut in stem.tree.cuts {
     cells: List<Text> = match tally.judge(stem, trunk, at, mill) {
