@@ -21,12 +21,28 @@ pub spec fn is_sound(cuts: [Cut], at: Int, trunk_cm: Int) -> Bool {
   }
 }
 
+// The log `cuts[at]` really has this fault.
+pub spec fn has_fault(cuts: [Cut], at: Int, trunk_cm: Int, fault: Fault) -> Bool {
+  cut = cuts.get(at) else return false
+  match fault {
+    :no_length => cut.end <= cut.start
+    :beyond_trunk => cut.end > trunk_cm
+    :overlaps(i) => i != at
+      and cuts.get(i) is some(other)
+      and cut.start < cut.end
+      and other.start < other.end
+      and other.start < cut.end
+      and cut.start < other.end
+  }
+}
+
 // Returns what's wrong with the log `cuts[at]`, if anything. When two logs overlap, nothing says
 // which record is the wrong one, so both are at fault.
 pub fn fault(cuts: [Cut], at: Size, trunk_cm: Int) -> Fault? {
   require at < cuts.size
 
   claim (result is none) == is_sound(cuts, at, trunk_cm)
+  claim if result is some(found) { has_fault(cuts, at, trunk_cm, found) }
 
   cut = cuts[at]
   if cut.end <= cut.start { return :no_length }

@@ -8,7 +8,11 @@ pub TreeId is Ordered
 // All that one file says about one tree.
 pub data Stem { machine: MachineId, site: Name, landing: Name, tree: Tree }
 
-pub fn Stem.id(self) -> TreeId { TreeId { machine: @machine, number: @tree.number } }
+pub fn Stem.id(self) -> TreeId {
+  claim result.machine == @machine and result.number == @tree.number
+
+  TreeId { machine: @machine, number: @tree.number }
+}
 
 pub data Entry {
   stem: Stem,

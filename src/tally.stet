@@ -18,6 +18,7 @@ pub fn judge(stem: Stem, trunk: Trunk, at: Size, mill: Mill) -> Verdict {
 
   spec cut = stem.tree.cuts[at]
   claim (result is :counted(_, _)) == cuts.is_sound(stem.tree.cuts, at, trunk.end())
+  claim if result is :left_out(fault) { cuts.has_fault(stem.tree.cuts, at, trunk.end(), fault) }
   claim if result is :counted(dimensions, grade) {
     dimensions.volume == volume_of(stem.tree.readings, trunk.scale, cut)
       and grade == grade_of(stem.tree, trunk.scale, cut, mill)
@@ -102,6 +103,34 @@ spec fn volume_due(
   })
 }
 
+// The report names one of this stem's logs, and a fault that it has.
+spec fn LeftOut.is_true_of(self, stem: Stem) -> Bool {
+  @tree == stem.id()
+    and @site == stem.site
+    and stem.tree.cuts.get(@at) == @cut
+    and cuts.has_fault(stem.tree.cuts, @at, (stem.tree.readings.size - 1) * 10, @fault)
+}
+
+spec fn Tally.times_reported(self, tree: TreeId, at: Int) -> Int {
+  @left_out.count(log => log.tree == tree and log.at == at)
+}
+
+spec fn is_faulty(tree: Tree, at: Int) -> Bool {
+  0 <= at < tree.cuts.size and not is_sound(tree, at)
+}
+
+// No pile is empty, and each one's grade, hauler and load are those of a row of the table.
+pub spec fn Tally.follows(self, mill: Mill) -> Bool {
+  every id, pile in @piles {
+    pile.logs > 0
+      and if id.grade is some(grade) {
+        any row in mill.rows {
+          row.grade == grade.name and row.hauler == grade.hauler and row.load_m3 == grade.load
+        }
+      }
+  }
+}
+
 spec fn Tally.piled_logs(self) -> Int { @piles.values().sum(pile => pile.logs) }
 
 // How many of the stem's first `count` logs are sound.
@@ -138,6 +167,22 @@ pub fn count(harvest: Harvest, mill: Mill) -> Tally {
         == volume_due(pile, entries, harvest, mill)
     }
 
+    invariant tally.follows(mill)
+    invariant every tree: TreeId, at: Size {
+      tally.times_reported(tree, at)
+        == if not _rest.has(tree)
+            and harvest.entries.get(tree) is some(done)
+            and is_faulty(done.stem.tree, at) {
+              1
+            } else {
+              0
+            }
+    }
+
+    invariant every log in tally.left_out {
+      harvest.entries.get(log.tree) is some(done) and log.is_true_of(done.stem)
+    }
+
     tally.add(entry.stem, Trunk.new(entry.stem.tree, harvest.calibration_for(entry.stem)), mill)
     if entry.is_revised { tally.revised.push(id) }
   }
@@ -161,7 +206,25 @@ fn Tally.add(edit self, stem: Stem, trunk: Trunk, mill: Mill) {
       == (old self).volume_in(id) + volume_for(id, stem, trunk.scale, stem.tree.cuts.size, mill)
   }
 
+  claim if (old self).follows(mill) { @follows(mill) }
+  claim every id: TreeId, at: Size {
+    @times_reported(id, at)
+      == (old self).times_reported(id, at)
+        + if id == stem.id() and is_faulty(stem.tree, at) { 1 } else { 0 }
+  }
+
+  claim every log in @left_out { (old @left_out).has(log) or log.is_true_of(stem) }
+  claim @revised == old @revised
+
   for at, cut in stem.tree.cuts {
+    invariant if (old self).follows(mill) { @follows(mill) }
+    invariant every id: TreeId, other: Size {
+      @times_reported(id, other)
+        == (old self).times_reported(id, other)
+          + if id == stem.id() and other < at and is_faulty(stem.tree, other) { 1 } else { 0 }
+    }
+
+    invariant every log in @left_out { (old @left_out).has(log) or log.is_true_of(stem) }
     invariant @piled_logs() == (old self).piled_logs() + sound_logs(stem, at)
     invariant @piled_logs() + @left_out.size == (old self).piled_logs() + (old @left_out).size + at
     invariant every id: PileId {
