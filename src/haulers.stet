@@ -1,16 +1,46 @@
 // Makes the file that each hauler is sent, which lists only that hauler's piles.
 import csv
-import ./mill { Grade, Mill }
+import ./mill { Hauler, Mill }
 import ./report
 import ./tally { Pile, PileId, Tally }
 
-pub data HaulerFile { name: Text, contents: Text }
+pub data HaulerFile { hauler: Hauler, piles: List<(PileId, Pile)> }
+
+pub spec fn hauls(hauler: Str, id: PileId) -> Bool { id.grade is some(g) and g.hauler == hauler }
+
+// The file has each of its hauler's piles once, as it is in the tally, and nothing else.
+pub spec fn HaulerFile.is_right_for(self, tally: Tally) -> Bool {
+  (every listed in @piles {
+    hauls(@hauler, listed.0) and tally.piles.get(listed.0) == listed.1
+  })
+    and every id, pile in tally.piles {
+      if hauls(@hauler, id) { @piles.count_of((id, pile)) == 1 }
+    }
+}
 
 // A hauler with no piles gets a file too, so that it replaces the one from an earlier run.
 pub fn files(tally: Tally, mill: Mill) -> List<HaulerFile> {
+  claim every file in result { file.is_right_for(tally) }
+  claim every file in result {
+    any row in mill.rows { row.hauler == file.hauler }
+  }
+
+  claim every row in mill.rows {
+    any file in result { file.hauler == row.hauler }
+  }
+
+  claim result.all_distinct(file => file.hauler)
+
+  // No pile that has a grade is left waiting with no hauler told of it.
+  claim if tally.follows(mill) {
+    every id, pile in tally.piles {
+      id.grade is none or any file in result { file.piles.has((id, pile)) }
+    }
+  }
+
   piles = report.sorted_piles(tally)
   Set.of(mill.rows.map(row => row.hauler))
-    .map(hauler => HaulerFile { name: "{hauler}.csv", contents: to_csv(piles_for(hauler, piles)) })
+    .map(hauler => HaulerFile { hauler, piles: piles_for(hauler, piles) })
 }
 
 fn piles_for(hauler: Str, piles: [(PileId, Pile)]) -> List<(PileId, Pile)> {
@@ -19,14 +49,21 @@ fn piles_for(hauler: Str, piles: [(PileId, Pile)]) -> List<(PileId, Pile)> {
   }
 
   claim every pile in result { piles.has(pile) }
+  claim every pile in result { result.count_of(pile) == piles.count_of(pile) }
 
   piles.filter(((id, _)) => id.grade is some(grade) and grade.hauler == hauler)
 }
 
-fn to_csv(piles: [(PileId, Pile)]) -> Text {
+pub fn HaulerFile.name(self) -> Text {
+  claim result == @hauler + ".csv"
+
+  "{@hauler}.csv"
+}
+
+pub fn HaulerFile.contents(self) -> Text {
   var writer = csv.Writer.for_people(',')
   writer.write_row(["landing", "grade", "logs", "volume_m3", "loads", "last_load_m3"])
-  for (id, pile) in piles {
+  for (id, pile) in @piles {
     grade = id.grade else panic("only a graded pile has a hauler")
     loads = pile.loads(grade.load)
     (volume, last) = (report.cubic_meters(pile.volume), report.cubic_meters(loads.last))

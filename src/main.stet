@@ -144,7 +144,7 @@ fn read_harvest(files: StemFiles) -> Harvest {
 fn save_hauler_files(folder: Path, files: [HaulerFile], inputs: [cli.File]) {
   for file in files {
     for input in inputs {
-      if io.is_same_file("{folder}/{file.name}", input.path()) {
+      if io.is_same_file("{folder}/{file.name()}", input.path()) {
         fail Failure.bad_input("{input.text()}: a hauler's file would overwrite this input")
       }
     }
@@ -154,7 +154,7 @@ fn save_hauler_files(folder: Path, files: [HaulerFile], inputs: [cli.File]) {
 
   // Without this, two runs at once could leave the haulers with files from different tallies.
   _lock = io.lock("{folder}/")
-  for file in files { io.save("{folder}/{file.name}", file.contents) }
+  for file in files { io.save("{folder}/{file.name()}", file.contents()) }
 }
 
 fn print(text: Str) {

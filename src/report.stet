@@ -21,6 +21,9 @@ pub fn cubic_meters(volume: Volume) -> Text {
 
 // Orders the piles by landing and then by grade, with a landing's ungraded pile last.
 pub fn sorted_piles(tally: Tally) -> List<(PileId, Pile)> {
+  claim every listed in result { tally.piles.get(listed.0) == listed.1 }
+  claim every id, pile in tally.piles { result.count_of((id, pile)) == 1 }
+
   tally.piles
     .map((id, pile) => (id, pile))
     .sorted_by(((id, _)) => (id.landing, id.grade is none, id.grade?.name else ""))
