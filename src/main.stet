@@ -2,13 +2,13 @@
 import cli
 import io
 import system
-import ./harvest { Harvest }
+import ./harvest { Harvest, mentions_in }
 import ./haulers { HaulerFile }
 import ./mill { Mill }
 import ./report
 import ./sample
 import ./stem_file
-import ./stems { TreeNumber }
+import ./stems { Calibration, MachineId, TreeNumber }
 import ./tally
 import ./tree_view
 
@@ -47,6 +47,19 @@ const logs_left_out_code: u8 = 1
 const bad_input_code: u8 = 2
 const write_failed_code: u8 = 3
 
+// Nothing is printed or saved once an input has been refused.
+claim before print(_) { has_good_input() }
+claim before io.save(_, _, _) { has_good_input() }
+claim never uses Stdout except [print, cli.read, cli.report]
+claim never uses files except [files.read, save_hauler_files, save_sample]
+
+spec fn has_good_input() -> Bool {
+  io.read never failed
+    and stem_file.decode never failed
+    and Harvest.add_file never failed
+    and read_mill never failed
+}
+
 fn main() -> u8 {
   command = cli.read<Command>("stemtally") catch e { return cli.report(e) }
   run(command) catch failure {
@@ -68,6 +81,39 @@ fn run(command: Command) -> u8 {
 }
 
 fn run_tally(files: StemFiles, options: TallyOptions) -> u8 {
+  // One tally is made, of the files and the table that were named, and it's what is printed and
+  // saved.
+  claim tally.count.calls.size <= 1
+  claim before tally.count(merged, table) {
+    (last read_harvest(names) returned read and names == files and identical(read, merged))
+      and last read_mill(name) returned rows
+      and name == options.mill
+      and rows == table
+  }
+
+  claim before haulers.files(made, table) {
+    last tally.count(_, used) returned counts and used == table and identical(counts, made)
+  }
+
+  claim before save_hauler_files(path, saved, _) {
+    options.out is some(out)
+      and path == out.path()
+      and last haulers.files returned made
+      and made == saved
+  }
+
+  claim before print(text) {
+    last tally.count returned counts and text == report.text(counts)
+  }
+
+  claim if succeeds {
+    print returned _ and (options.out is none or save_hauler_files returned _)
+  }
+
+  claim if succeeds {
+    last tally.count returned counts and (result == 0) == counts.left_out.is_empty()
+  }
+
   grades = read_mill(options.mill)
   counted = tally.count(read_harvest(files), grades)
   if options.out is some(folder) {
@@ -111,6 +157,8 @@ fn run_sample(options: SampleOptions) -> u8 {
 
 // This never replaces a file, since the folder may have a real mill.csv.
 fn save_sample(folder: Path, files: [(Text, List<u8>)]) {
+  claim never uses files except [files.read, io.make_folders, io.save_new]
+
   for (name, _) in files {
     if io.exists("{folder}/{name}") { fail io.error("{folder}/{name}", :exists) }
   }
@@ -125,6 +173,34 @@ fn read_mill(file: cli.File) -> Mill {
 }
 
 fn read_harvest(files: StemFiles) -> Harvest {
+  // Each file is read and decoded in turn, and the harvest is made of just what they have.
+  claim before io.read(path, _) {
+    io.read.calls.size < files.size and path == files[io.read.calls.size].path()
+  }
+
+  claim before stem_file.decode(bytes) {
+    last io.read returned read
+      and read == bytes
+      and io.read.calls.size == stem_file.decode.calls.size + 1
+  }
+
+  claim if succeeds { stem_file.decode.calls.size == files.size }
+  claim if succeeds {
+    result.mentions == stem_file.decode.calls.flat_map(call => if call.result is some(file) {
+      mentions_in(file)
+    } else {
+      []
+    })
+  }
+
+  claim if succeeds {
+    every machine: MachineId, made: Calibration {
+      result.knows(machine, made) == any stem_file.decode returned file {
+        file.machine == machine and file.calibrations.has(made)
+      }
+    }
+  }
+
   var merged = Harvest.new()
   for file in files {
     bytes = io.read(file.path()) catch e { fail Failure.bad_input(e.unquoted()) }
@@ -141,10 +217,29 @@ fn read_harvest(files: StemFiles) -> Harvest {
   merged
 }
 
+fn path_of(file: HaulerFile, folder: Path) -> Path { "{folder}/{file.name()}" }
+
 fn save_hauler_files(folder: Path, files: [HaulerFile], inputs: [cli.File]) {
+  // Each file is saved under its own name, and nothing else is written.
+  claim before io.save(path, contents, _) {
+    any file in files {
+      path == path_of(file, folder) and contents == file.contents()
+    }
+  }
+
+  claim if succeeds {
+    every file in files {
+      any io.save(path, contents, _) returned _ {
+        path == path_of(file, folder) and contents == file.contents()
+      }
+    }
+  }
+
+  claim never uses files except [files.read, io.make_folders, io.lock, io.save]
+
   for file in files {
     for input in inputs {
-      if io.is_same_file("{folder}/{file.name()}", input.path()) {
+      if io.is_same_file(path_of(file, folder), input.path()) {
         fail Failure.bad_input("{input.text()}: a hauler's file would overwrite this input")
       }
     }
@@ -154,7 +249,7 @@ fn save_hauler_files(folder: Path, files: [HaulerFile], inputs: [cli.File]) {
 
   // Without this, two runs at once could leave the haulers with files from different tallies.
   _lock = io.lock("{folder}/")
-  for file in files { io.save("{folder}/{file.name()}", file.contents()) }
+  for file in files { io.save(path_of(file, folder), file.contents()) }
 }
 
 fn print(text: Str) {
