@@ -115,8 +115,12 @@ spec fn Tally.times_reported(self, tree: TreeId, at: Int) -> Int {
   @left_out.count(log => log.tree == tree and log.at == at)
 }
 
-spec fn is_faulty(tree: Tree, at: Int) -> Bool {
-  0 <= at < tree.cuts.size and not is_sound(tree, at)
+spec fn reports_for(tree: Tree, at: Int) -> Int {
+  if 0 <= at < tree.cuts.size and not is_sound(tree, at) { 1 } else { 0 }
+}
+
+spec fn reports_due(id: TreeId, at: Int, harvest: Harvest) -> Int {
+  if harvest.entries.get(id) is some(entry) { reports_for(entry.stem.tree, at) } else { 0 }
 }
 
 // No pile is empty, and each one's grade, hauler and load are those of a row of the table.
@@ -155,6 +159,19 @@ pub fn count(harvest: Harvest, mill: Mill) -> Tally {
     result.volume_in(id) == volume_due(id, entries, harvest, mill)
   }
 
+  claim result.follows(mill)
+
+  // Each faulty log is reported once, with a fault that it has, and no other log is.
+  claim every id: TreeId, at: Size {
+    result.times_reported(id, at) == reports_due(id, at, harvest)
+  }
+
+  claim every log in result.left_out {
+    harvest.entries.get(log.tree) is some(entry) and log.is_true_of(entry.stem)
+  }
+
+  claim result.revised == entries.filter(entry => entry.value.is_revised).map(entry => entry.key)
+
   var tally = Tally {}
   for id, entry in harvest.entries {
     invariant every pile: PileId {
@@ -170,13 +187,7 @@ pub fn count(harvest: Harvest, mill: Mill) -> Tally {
     invariant tally.follows(mill)
     invariant every tree: TreeId, at: Size {
       tally.times_reported(tree, at)
-        == if not _rest.has(tree)
-            and harvest.entries.get(tree) is some(done)
-            and is_faulty(done.stem.tree, at) {
-              1
-            } else {
-              0
-            }
+        == if _rest.has(tree) { 0 } else { reports_due(tree, at, harvest) }
     }
 
     invariant every log in tally.left_out {
@@ -210,7 +221,7 @@ fn Tally.add(edit self, stem: Stem, trunk: Trunk, mill: Mill) {
   claim every id: TreeId, at: Size {
     @times_reported(id, at)
       == (old self).times_reported(id, at)
-        + if id == stem.id() and is_faulty(stem.tree, at) { 1 } else { 0 }
+        + if id == stem.id() { reports_for(stem.tree, at) } else { 0 }
   }
 
   claim every log in @left_out { (old @left_out).has(log) or log.is_true_of(stem) }
@@ -221,7 +232,7 @@ fn Tally.add(edit self, stem: Stem, trunk: Trunk, mill: Mill) {
     invariant every id: TreeId, other: Size {
       @times_reported(id, other)
         == (old self).times_reported(id, other)
-          + if id == stem.id() and other < at and is_faulty(stem.tree, other) { 1 } else { 0 }
+          + if id == stem.id() and other < at { reports_for(stem.tree, other) } else { 0 }
     }
 
     invariant every log in @left_out { (old @left_out).has(log) or log.is_true_of(stem) }
