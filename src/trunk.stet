@@ -30,14 +30,15 @@ pub spec fn top_of(readings: [Reading], scale: Scale, cut: Cut) -> Int {
   taper(readings, cut.end) * scale.diameter / 10_000
 }
 
-// The wood between two positions, a centimeter at a time, in units of π / 120,000 cubic
-// centimeters.
+// The volume of a cone with its tip cut off, in units of π / 120,000 cubic centimeters.
+spec fn cone(length: Int, a: Int, b: Int) -> Int { length * (a * a + a * b + b * b) }
+
+// The wood between two positions, a centimeter at a time.
 spec fn slices(readings: [Reading], start: Int, end: Int) -> Int {
   decreases max(end - start, 0)
 
   if end <= start { return 0 }
-  (a, b) = (taper(readings, end - 1), taper(readings, end))
-  slices(readings, start, end - 1) + a * a + a * b + b * b
+  slices(readings, start, end - 1) + cone(1, taper(readings, end - 1), taper(readings, end))
 }
 
 // A log's calibrated volume, to the nearest cubic centimeter.
@@ -121,15 +122,26 @@ proof fn piece_is_its_slices(readings: [Reading], start: Int, from: Int, to: Int
   require 0 <= start <= from <= to <= (from / 10 + 1) * 10
   decreases to - from
 
-  spec a = taper(readings, from)
-  spec b = taper(readings, to)
   claim slices(readings, start, to)
-    == slices(readings, start, from) + (to - from) * (a * a + a * b + b * b)
+    == slices(readings, start, from) + cone(to - from, taper(readings, from), taper(readings, to))
 
   if to > from {
     piece_is_its_slices(readings, start, from, to - 1)
+
+    // The trunk narrows by the same step in each centimeter.
     step = Int(readings.get(from / 10 + 1) else 0) - Int(readings.get(from / 10) else 0)
-    prove b == a + step * (to - from)
-    prove taper(readings, to - 1) == a + step * (to - from - 1)
+    cone_grows(
+      to - from - 1,
+      step,
+      taper(readings, from),
+      taper(readings, to - 1),
+      taper(readings, to),
+    )
   }
+}
+
+proof fn cone_grows(length: Int, step: Int, a: Int, b: Int, c: Int) {
+  require b == a + step * length, c == b + step
+
+  claim cone(length + 1, a, c) == cone(length, a, b) + cone(1, b, c)
 }
