@@ -46,3 +46,11 @@ test "a cell that can't be used is refused" {
   expect mistake_in("a,,1,2,1,2,{each("", "..", "a/b", "a\\b", "a\tb")},40")
     == "hauler: has to be usable as a file's name, on line 2"
 }
+
+test "a table that lacks a column, or has one twice, is refused" {
+  // A missing species mustn't be taken for an empty cell, which would let in any species.
+  name = each(table_header.trim().split(',').list())
+  row = "a,pine,1,2,1,2,B,40"
+  expect parse(table_header.replace(name, "notes") + row) fails
+  expect parse("{name},{table_header}1,{row}") fails
+}

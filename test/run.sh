@@ -37,3 +37,9 @@ head -c 50000 demo/late.stem > torn.stem
 expect_exit 2 "$PROGRAM" tally demo/early.stem torn.stem --mill demo/mill.csv
 expect_text err 'damaged or incomplete'
 [ ! -s out ]
+
+# A tally that can't be printed isn't reported as complete.
+if [ -w /dev/full ]; then
+  expect_exit 3 sh -c '"$PROGRAM" tally demo/early.stem --mill demo/mill.csv > /dev/full'
+  expect_text err 'the output is incomplete'
+fi
