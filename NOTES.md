@@ -38,6 +38,7 @@
 - A sound log that fits no row is in its landing's "(no grade)" pile. It counts toward the total
   logs and volume, but has no hauler and no loads.
 - A load holds one pile's wood, and goes by volume alone.
+- The table's columns go by name. One that's missing or doubled is refused, and others are ignored.
 - Landings and grades are told apart by their exact spelling. Two haulers whose names differ only in
   case are refused, and so is a name that's blank, begins with a dot, or has a slash, a backslash or
   a control character.

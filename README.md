@@ -60,25 +60,34 @@ is the solid wood in one truckload. A grade's rows have to agree on the hauler a
 
 ## What's proved, and what's tested
 
-Proved for every input:
-- A tree is held once for its machine and number. The piles have exactly as many logs as the held
-  trees have sound ones, and the number reported as left out is all the rest.
-- A log is sound exactly when it has a length, ends on the measured trunk and overlaps no other log.
-  So no centimeter of a counted log is off the trunk or in another log.
-- Of a machine's calibrations, the one chosen for a tree is the last made before it was measured.
-  Adding a later one doesn't change the choice.
-- The row chosen for a log is the first that its species and sizes fit, and there's none only if no
-  row fits.
-- The loads worked out for a pile clear it, and none is empty or over the truck's size.
-- The piles picked for a hauler are all of that hauler's, and no others.
-- No bytes can make the stem file's reader panic.
+`stet prove` proves the following for every input. The numbers are those of the rules in NOTES.md.
+Except for the reader's freedom from panics, the proofs are about runs that finish.
+
+| Rule | Proved | Where the proof stops |
+|-|-|-|
+| 1 | `tally` reads every file that it's given. Each tree in them is held once, under its machine and number, as a copy that was saved last, and no other tree is. A tree is listed as changed exactly when its copies differ. The order of the files and their repeats change no tree, unless two different copies were saved in the same second. | It starts from the records that the reader returns. |
+| 1, 3 | Each pile has exactly the number and the volume of the sound logs of its landing and grade, and no pile is empty. A log's volume is that of its one-centimeter slices, calibrated and then rounded. | That the slices' formula gives real cubic meters is only tested. |
+| 2 | Every calibration in the files is taken in under its machine, and a file is refused for its calibrations exactly when one contradicts another. The tally measures each tree under the last one that its machine made before it. No later one, and no other machine's, affects that choice. | That `tree` shows the same calibration is only tested. |
+| 3 | A log is sound exactly when it has a length, ends on the measured trunk and overlaps no other log. So no centimeter of a counted log is off the trunk or in another log. Each other log is listed once, with a fault that it has. | Which fault is named, if it has several, is only tested. |
+| 4 | A log gets the grade of the first row that its species and its calibrated, rounded-down sizes fit, and has none only if no row fits. Rounding never gives a grade to a log that's too short or too thin for it. | Reading the table is only tested. A log can be over a row's maximum by the fraction that's rounded off. |
+| 5 | The loads worked out for a pile clear it, and none is empty or over the truck's size. | That the report and the haulers' files show these loads, for that grade's truck, is only tested. |
+| 6 | There's one file for each hauler in the table. It's made from each of that hauler's piles once, and no others. With `--out`, a run that completes has saved every one of those files, from the same tally that it prints, and saves no other. | Turning a file's piles into CSV, and joining its name to the folder's, are only tested. |
+| 7 | No bytes make the reader panic, and it accepts a file only if the checksum is right. Once a stem file or the table has been refused, no tally is printed and no hauler's file is saved. | That the reader follows FORMAT.md is only tested. A checksum can't notice every change. |
+
+src/stem_file.stet also says `must not panic`, which covers the writer too. Only `stet release` checks
+that line, and `stet prove` doesn't.
 
 Only tested:
-- Reading and writing stem files, refusing damaged ones, and reading the table.
-- That every tree and calibration in the files is taken in under the right machine, that the chosen
-  calibration and row are applied, and that each log goes to the right pile or is the one reported.
-  These are compared with a slow model on generated files.
-- Lengths, diameters and volumes, which are compared with textbook shapes and thin slices.
-- The text that's printed and saved, and two runs that write to one folder at once.
+- The reader is compared with a plain one that's written from FORMAT.md, on drawn and altered records
+  under a right checksum. What's written reads back, and a file that's cut short or has a changed bit
+  is refused.
+- The report, the exit code and the haulers' files are compared with a slow model. It draws tapered
+  and bumpy trunks, cuts at any centimeter, files with several sites, and mill tables. Other tests
+  shuffle, repeat and damage those files.
+- Volumes are compared with textbook shapes, and with thin slices that use the real π.
+- Reading the table, the command line, the error messages, and the `tree` and `sample` commands.
+- Two runs that write to one folder at once, and a crash or a failing disk during a save.
+
+Checked as it runs: a total that overflowed would stop the program, and not wrap around.
 
 A million trees, in 245 MB of files, were tallied in about 2 seconds with 750 MB of memory.
