@@ -61,7 +61,8 @@ is the solid wood in one truckload. A grade's rows have to agree on the hauler a
 ## What's proved, and what's tested
 
 `stet prove` proves the following for every input. The numbers are those of the rules in NOTES.md.
-Except for the reader's freedom from panics, the proofs are about runs that finish.
+Except for the reader's freedom from panics, the proofs are about runs that finish. They cover the
+tally's piles and lists, and laying those out as text is only tested.
 
 | Rule | Proved | Where the proof stops |
 |-|-|-|
