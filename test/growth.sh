@@ -1,0 +1,46 @@
+#!/bin/sh
+# Tallies inputs that have very many of one thing. Each run takes a second or two, and would take
+# minutes if its time grew with the square of that number.
+set -eu
+export LC_ALL=C
+
+# Writes the file `in.stem`, whose records are printed by the awk statements in $1.
+write_stem() {
+  awk '
+    function le(value, size) {
+      for (; size > 0; size--) { printf "%c", value % 256; value = int(value / 256) }
+    }
+    function name(text) { le(length(text), 1); printf "%s", text }
+    function calibration(at, diameter) { printf "C"; le(at, 4); le(diameter, 2); le(1000, 2) }
+
+    # A site with one pine, which is 10 cm long and 60 mm thick, and has one log.
+    function site(landing, number, measured, end) {
+      printf "S"; name("Ridge"); name(landing); le(1, 1)
+      le(number, 4); le(measured, 4); le(0, 1); le(2, 2); le(120, 1); le(0, 1)
+      le(1, 1); le(0, 2); le(end, 2)
+    }
+
+    BEGIN { printf "STEM"; le(1, 1); le(7, 4); le(0, 4); '"$1"' }
+  ' > body
+
+  # A gzip file ends with the checksum and then the size.
+  { cat body; gzip -1 < body | tail -c 8 | head -c 4; } > in.stem
+}
+
+# Tallies in.stem with mill.csv, and expects the exit code $2 and a line that matches $3.
+check() {
+  code=0
+  timeout 30 "$PROGRAM" tally in.stem --mill mill.csv > out || code=$?
+  if [ "$code" != "$2" ] || ! grep -q "$3" out; then
+    echo "$1: exit code $code (124 is a timeout), and expected $2 and a line like '$3'"
+    exit 1
+  fi
+}
+
+header=grade,species,min_length_cm,max_length_cm,min_top_mm,max_top_mm,hauler,load_m3
+printf '%s\n' "$header" thick,,0,10,90,90,Berg,40 > mill.csv
+
+# The log is only 90 mm thick under the calibration at 1000.
+write_stem 'for (at = 1500000; at > 0; at--) calibration(at, at == 1000 ? 1500 : 1000)
+  site("Bridge", 1, 1001, 10)'
+check "calibrations, newest first" 0 '^Bridge  *thick '
