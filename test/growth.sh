@@ -1,8 +1,9 @@
 #!/bin/sh
-# Tallies inputs that have very many of one thing. Each run takes a second or two, and would take
-# minutes if its time grew with the square of that number.
+# Tallies inputs that have very many of one thing, in several orders. Each run takes a second or
+# two, and would take minutes if its time grew with the square of that number.
 set -eu
 export LC_ALL=C
+status=0
 
 # Writes the file `in.stem`, whose records are printed by the awk statements in $1.
 write_stem() {
@@ -33,14 +34,37 @@ check() {
   timeout 30 "$PROGRAM" tally in.stem --mill mill.csv > out || code=$?
   if [ "$code" != "$2" ] || ! grep -q "$3" out; then
     echo "$1: exit code $code (124 is a timeout), and expected $2 and a line like '$3'"
-    exit 1
+    status=1
   fi
 }
 
 header=grade,species,min_length_cm,max_length_cm,min_top_mm,max_top_mm,hauler,load_m3
-printf '%s\n' "$header" thick,,0,10,90,90,Berg,40 > mill.csv
 
-# The log is only 90 mm thick under the calibration at 1000.
-write_stem 'for (at = 1500000; at > 0; at--) calibration(at, at == 1000 ? 1500 : 1000)
-  site("Bridge", 1, 1001, 10)'
-check "calibrations, newest first" 0 '^Bridge  *thick '
+# Each of these awk expressions takes i through the numbers below n: rising, falling, and from both
+# ends toward the middle.
+for order in 'i' 'n - 1 - i' '(i % 2 ? n - (i + 1) / 2 : i / 2)'; do
+  printf '%s\n' "$header" thick,,0,10,90,90,Berg,40 > mill.csv
+
+  # The log is only 90 mm thick under the calibration at 1000.
+  write_stem "n = 1500000
+    for (i = 0; i < n; i++) { at = $order; calibration(at, at == 1000 ? 1500 : 1000) }
+    site(\"Bridge\", 1, 1001, 10)"
+  check "calibrations in the order $order" 0 '^Bridge  *thick '
+
+  write_stem "n = 200000
+    for (i = 0; i < n; i++) { k = $order; calibration(k, 1500); site(\"L\" k, k, k + 1, 10) }"
+  check "landings in the order $order" 0 '^Total  *200000 .* 200000$'
+
+  write_stem "n = 200000
+    for (copy = 0; copy < 2; copy++) for (i = 0; i < n; i++) site(\"Bridge\", $order, copy, 11)"
+  check "faulty, changed trees in the order $order" 1 '^Repeated with .* 200,000 trees$'
+
+  # Only the row with the grade g60 takes the log.
+  echo "$header" > mill.csv
+  awk "BEGIN { n = 100000; for (i = 0; i < n; i++) print $order }" |
+    sed 's/.*/g&,,0,10,&,&,H&,40/' >> mill.csv
+  write_stem 'site("Bridge", 1, 0, 10)'
+  check "rows of the table in the order $order" 0 '^Bridge  *g60  *H60 '
+done
+
+exit "$status"
