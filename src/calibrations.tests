@@ -1,4 +1,4 @@
-import ./stems { PerMille, Scale }
+import ./stems { PerMille }
 
 fn made(at: Time, diameter: PerMille) -> Calibration {
   Calibration { at, scale: Scale { diameter, length: 1000 } }
@@ -24,5 +24,5 @@ test "a repeat is kept once, and a contradiction is refused" {
   expect history.add(made(100, 1020))
   expect history.add(made(100, 1020))
   expect not history.add(made(100, 1021))
-  expect history.entries == [made(100, 1020)]
+  expect history.scales.pairs().list() == [(100, made(100, 1020).scale)]
 }

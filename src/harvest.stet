@@ -63,7 +63,7 @@ pub data Contradiction { machine: MachineId, at: Time }
 
 // One of the files that were added has this calibration of this machine.
 pub spec fn Harvest.knows(self, machine: MachineId, made: Calibration) -> Bool {
-  @histories.get(machine) is some(history) and history.entries.has(made)
+  @histories.get(machine) is some(history) and history.has(made)
 }
 
 pub fn Harvest.new() -> Harvest {
@@ -100,7 +100,9 @@ pub fn Harvest.add_file(edit self, take file: StemFile) {
     }
 
     prove if @histories.get(machine) is some(history) {
-      every known in history.entries { @knows(machine, known) }
+      every known: Calibration {
+        if history.has(known) { @knows(machine, known) }
+      }
     }
 
     if not @histories.get_or_insert(machine, History.new()).add(calibration) {

@@ -52,32 +52,38 @@ pub fn parse(text: Str) -> Mill {
 }
 
 fn read_rows(text: Str) -> List<Row> {
-  var reader = csv.named_reader(text, ','), rows = List<Row>()
+  var reader = csv.named_reader(text, ','), rows = List<Row>(), earlier = EarlierRows {}
   while reader.next() {
     row = reader.decode<Row>(csv.RecordOptions { trim_cells: true })
-    if row.mistake(rows) is some(mistake) {
+    if row.mistake(earlier) is some(mistake) {
       fail BadTable { message: "{mistake}, on line {reader.line}" }
     }
 
+    earlier.add(row)
     rows.push(row)
   }
 
   rows
 }
 
-fn Row.mistake(self, earlier_rows: [Row]) -> Text? {
+// What a row has to agree with. Haulers go by `unicode.name_key`.
+type EarlierRows { grades: Map<Text, Grade> = Map(), haulers: Map<Text, Hauler> = Map() }
+
+fn EarlierRows.add(edit self, row: Row) {
+  @grades[row.grade] = row.as_grade()
+  @haulers[unicode.name_key(row.hauler)] = row.hauler
+}
+
+fn Row.mistake(self, earlier: EarlierRows) -> Text? {
   if @min_length_cm > @max_length_cm { return "min_length_cm is above max_length_cm" }
   if @min_top_mm > @max_top_mm { return "min_top_mm is above max_top_mm" }
-  hauler_key = unicode.name_key(@hauler)
-  for earlier in earlier_rows {
-    if earlier.grade == @grade and earlier.as_grade() != @as_grade() {
-      return "an earlier row gives this grade another hauler or load"
-    }
+  if earlier.grades.get(@grade) is some(grade) and grade != @as_grade() {
+    return "an earlier row gives this grade another hauler or load"
+  }
 
-    // On a disk that ignores case, one's file would overwrite the other's.
-    if earlier.hauler != @hauler and unicode.name_key(earlier.hauler) == hauler_key {
-      return "an earlier row spells this hauler as {earlier.hauler}"
-    }
+  // On a disk that ignores case, one's file would overwrite the other's.
+  if earlier.haulers.get(unicode.name_key(@hauler)) is some(spelling) and spelling != @hauler {
+    return "an earlier row spells this hauler as {spelling}"
   }
 
   none

@@ -37,6 +37,26 @@ test "a mistake in the table is named, with its line" {
     == "an earlier row spells this hauler as B, on line 3"
 }
 
+type Choice = Int where 0 <= it <= 2
+
+test "a table is accepted just when every two of its rows agree" (
+  rows: List<(Choice, Choice, Bool)>,
+) {
+  haulers = ["Åsa", "åSA", "Berg"]
+  lines = rows.map(
+    ((
+      grade,
+      hauler,
+      is_big,
+    )) => "g{grade},,1,2,1,2,{haulers[hauler]},{if is_big { 41 } else { 40 }}"
+  )
+
+  grades_agree = rows.all(a => rows.all(b => a.0 != b.0 or a == b))
+  has_both_spellings = rows.any(row => row.1 == 0) and rows.any(row => row.1 == 1)
+  expect (mistake_in(lines.join("\n")) == "accepted")
+    == (not rows.is_empty() and grades_agree and not has_both_spellings)
+}
+
 test "a cell that can't be used is refused" {
   expect mistake_in("a,,1,2,1,2,B,0") == "load_m3: has to be more than 0, on line 2"
   expect mistake_in("a,,-1,2,1,2,B,40") == "min_length_cm: can't be negative, on line 2"
