@@ -179,6 +179,15 @@ test "no hauler's file is written if an input is bad, or would be overwritten" w
   })
 }
 
+test "a hauler's name that's too long for a file is refused before any is saved" with scenarios {
+  with_tool(() => {
+    write_file("mill.csv", small_table.replace("Lund", "å".repeat(126)))
+    expect run_command("tally mon --mill mill.csv --out o")
+      == refusal("mill.csv: hauler: has to be usable as a file's name, on line 4")
+    expect read_file("o/Berg.csv") is none
+  })
+}
+
 test "a folder that can't be written gives exit code 3" with scenarios {
   with_tool(() => {
     result = run_command("tally mon --mill mill.csv --out tue")
