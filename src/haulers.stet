@@ -56,6 +56,7 @@ fn piles_for(hauler: Str, piles: [(PileId, Pile)]) -> List<(PileId, Pile)> {
 
 pub fn HaulerFile.name(self) -> Text {
   claim result == @hauler + ".csv"
+  claim result.size <= 255  // A disk takes no longer name.
 
   "{@hauler}.csv"
 }

@@ -188,6 +188,24 @@ test "a hauler's name that's too long for a file is refused before any is saved"
   })
 }
 
+test "any hauler's name is either refused with nothing saved, or gets its file" (
+  start: Text,
+  end: Text,
+) with scenarios {
+  with_tool(() => {
+    padding = max(each(0, 251, 252) - start.size - end.size, 0)
+    name = "{start}{"x".repeat(padding)}{end}".trim_chars(ascii_set(" \t"))
+    write_file("mill.csv", small_table.replace("Lund", "\"{name.replace("\"", "\"\"")}\""))
+    result = run_command("tally mon --mill mill.csv --out o")
+    if result.stderr.starts_with("stemtally: mill.csv: ") {
+      expect (result.exit_code, read_file("o/Berg.csv")) == (2, none)
+    } else {
+      expect result.exit_code == 0
+      expect read_file("o/{name}.csv") is some(text) and text.contains("Bridge,pulp,1,")
+    }
+  })
+}
+
 test "a folder that can't be written gives exit code 3" with scenarios {
   with_tool(() => {
     result = run_command("tally mon --mill mill.csv --out tue")
