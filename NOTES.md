@@ -40,8 +40,8 @@
 - A load holds one pile's wood, and goes by volume alone.
 - The table's columns go by name. One that's missing or doubled is refused, and others are ignored.
 - Landings and grades are told apart by their exact spelling. Two haulers whose names differ only in
-  case are refused, and so is a name that's blank, begins with a dot, or has a slash, a backslash or
-  a control character.
+  case are refused, and so is a name that's blank, is over 251 bytes, begins with a dot, or has a
+  slash, a backslash or a control character.
 - A hauler with no piles gets a file with just the header. The file of a hauler who's no longer in
   the table is left alone.
 - Each hauler's file is replaced whole. If a run fails partway, the rest are still the old ones

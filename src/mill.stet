@@ -10,8 +10,11 @@ type Limit = Int where it >= 0, "can't be negative"
 type GradeName = Text where not it.is_blank(), "can't be blank"
 pub type Hauler = Text where is_file_name(it), "has to be usable as a file's name"
 
+const max_hauler_bytes = 251  // With ".csv", that's the 255 that a file's name may have.
+
 fn is_file_name(name: Str) -> Bool {
-  not name.is_blank()
+  name.size <= max_hauler_bytes
+    and not name.is_blank()
     and not name.starts_with(".")
     and not name.char_list().any(c => c is '/' | '\\' or c.is_unsafe_to_print())
 }

@@ -67,6 +67,10 @@ test "a cell that can't be used is refused" {
     == "hauler: has to be usable as a file's name, on line 2"
 }
 
+test "a hauler's name may have 251 bytes" {
+  expect mistake_in("a,,1,2,1,2,{"x".repeat(251)},40") == "accepted"
+}
+
 test "a table that lacks a column, or has one twice, is refused" {
   // A missing species mustn't be taken for an empty cell, which would let in any species.
   name = each(table_header.trim().split(',').list())
