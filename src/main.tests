@@ -1,4 +1,5 @@
 // These tests run the real main on a simulated machine.
+import csv
 import server/scenarios { CommandResult, check_concurrent, read_file, run_command, write_file }
 import ./drawn { Job }
 import ./fixtures { calibration, cut, file_of, pole, small_table }
@@ -164,6 +165,20 @@ test "a hauler with no piles isn't left with an old file" with scenarios {
     // rest of such a row.
     expect read_file("o/Berg.csv")
       == hauler_header + `"'=Gate, east","saw","1","0.126","1","0.126"` + "\r\n"
+  })
+}
+
+test "a spreadsheet doesn't garble a landing's or a grade's name" with scenarios {
+  with_tool(() => {
+    // Excel takes a file with no byte-order mark for another encoding, and a bare 3-4 for a date.
+    (name, cell) = each(("Åsen", "Åsen"), ("3-4", "'3-4"), ("007", "'007"), ("12", "12"))
+    write_file("mill.csv", small_table.replace("saw", name))
+    save("wed", file_of([pole(5, 10, [cut(0, 400)])], landing: name))
+    expect run_command("tally wed --mill mill.csv --out o").exit_code == 0
+
+    text = read_file("o/Berg.csv") else panic("the run saved it")
+    expect csv.rows(text, ',')[1..] == [[cell, cell, "1", "0.126", "1", "0.126"]]
+    expect text.starts_with("\u{feff}")
   })
 }
 
