@@ -42,6 +42,8 @@
 - Landings and grades are told apart by their exact spelling. Two haulers whose names differ only in
   case are refused, and so is a name that's blank, is over 251 bytes, begins with a dot, or has a
   slash, a backslash or a control character.
+- A hauler's file is made for a spreadsheet. It begins with a byte-order mark, and a `'` goes before
+  a name that would be taken for a formula or changed as a number, such as `=Gate`, `3-4` or `007`.
 - A hauler with no piles gets a file with just the header. The file of a hauler who's no longer in
   the table is left alone.
 - Each hauler's file is replaced whole. If a run fails partway, the rest are still the old ones

@@ -4,6 +4,8 @@ import ./mill { Hauler, Mill }
 import ./report
 import ./tally { Pile, PileId, Tally }
 
+const byte_order_mark = "\u{feff}"  // Without it, Excel doesn't read a file as UTF-8.
+
 pub data HaulerFile { hauler: Hauler, piles: List<(PileId, Pile)> }
 
 pub spec fn hauls(hauler: Str, id: PileId) -> Bool { id.grade is some(g) and g.hauler == hauler }
@@ -61,8 +63,9 @@ pub fn HaulerFile.name(self) -> Text {
   "{@hauler}.csv"
 }
 
+// The file is for a spreadsheet, which has to leave the names in the first two columns as they are.
 pub fn HaulerFile.contents(self) -> Text {
-  var writer = csv.Writer.for_people(',')
+  var writer = csv.Writer.for_people(',', [:words, :words])
   writer.write_row(["landing", "grade", "logs", "volume_m3", "loads", "last_load_m3"])
   for (id, pile) in @piles {
     grade = id.grade else panic("only a graded pile has a hauler")
@@ -71,5 +74,5 @@ pub fn HaulerFile.contents(self) -> Text {
     writer.write_row([id.landing, grade.name, "{pile.logs}", volume, "{loads.count}", last])
   }
 
-  writer.take_text()
+  byte_order_mark + writer.take_text()
 }

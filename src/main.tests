@@ -89,7 +89,7 @@ test "one input that can't be used stops the whole tally" with scenarios {
   })
 }
 
-const hauler_header = "landing,grade,logs,volume_m3,loads,last_load_m3\r\n"
+const hauler_header = "\u{feff}landing,grade,logs,volume_m3,loads,last_load_m3\r\n"
 
 test "each hauler's file has that hauler's piles only" with scenarios {
   with_tool(() => {

@@ -170,7 +170,7 @@ pub fn Expected.printed(self, rows: [TableRow]) -> List<Text> {
 // Returns none for a hauler who isn't in the table.
 pub fn Expected.hauler_file(self, hauler: Str, rows: [TableRow]) -> Text? {
   if not rows.any(row => row.hauler == hauler) { return none }
-  var text: Text = "landing,grade,logs,volume_m3,loads,last_load_m3\r\n"
+  var text: Text = "\u{feff}landing,grade,logs,volume_m3,loads,last_load_m3\r\n"
   for line in @lines(rows) {
     if line.haulage is some(by) and by.hauler == hauler {
       amounts = "{line.logs},{shown(line.volume)},{by.loads},{shown(by.last_load)}"
