@@ -72,7 +72,7 @@ tally's piles and lists, and laying those out as text is only tested.
 | 3 | A log is sound exactly when it has a length, ends on the measured trunk and overlaps no other log. So no centimeter of a counted log is off the trunk or in another log. Each other log is listed once, with a fault that it has. | Which fault is named, if it has several, is only tested. |
 | 4 | A log gets the grade of the first row that its species and its calibrated, rounded-down sizes fit, and has none only if no row fits. Rounding never gives a grade to a log that's too short or too thin for it. | Reading the table is only tested. A log can be over a row's maximum by the fraction that's rounded off. |
 | 5 | The loads worked out for a pile clear it, and none is empty or over the truck's size. | That the report and the haulers' files show these loads, for that grade's truck, is only tested. |
-| 6 | There's one file for each hauler in the table. It's made from each of that hauler's piles once, and no others. With `--out`, a run that completes has saved every one of those files, from the same tally that it prints, and saves no other. | Turning a file's piles into CSV, and joining its name to the folder's, are only tested. |
+| 6 | There's one file for each hauler in the table. It's made from each of that hauler's piles once, and no others. With `--out`, a run that completes has saved every one of those files, from the same tally that it prints, and saves no other. No file is saved until the system has said that it isn't one of the inputs, and no file's name is over 255 bytes. | Turning a file's piles into CSV, joining its name to the folder's, and refusing names that a disk would confuse, are only tested. |
 | 7 | No bytes make the reader panic, and it accepts a file only if the checksum is right. Once a stem file or the table has been refused, no tally is printed and no hauler's file is saved. | That the reader follows FORMAT.md is only tested. A checksum can't notice every change. |
 
 src/stem_file.stet also says `must not panic`, which covers the writer too. Only `stet release` checks

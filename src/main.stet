@@ -95,12 +95,15 @@ fn run_tally(files: StemFiles, options: TallyOptions) -> u8 {
     last tally.count(_, used) returned counts and used == table and identical(counts, made)
   }
 
-  claim before save_hauler_files(path, saved, _) {
+  claim before save_hauler_files(path, saved, kept) {
     options.out is some(out)
       and path == out.path()
       and last haulers.files returned made
       and made == saved
+      and kept == files + [options.mill]
   }
+
+  claim never uses files except [files.read, save_hauler_files]
 
   claim before print(text) {
     last tally.count returned counts and text == report.text(counts)
@@ -129,6 +132,8 @@ fn run_tally(files: StemFiles, options: TallyOptions) -> u8 {
 
 // If several machines have a tree with this number, it shows them all.
 fn run_tree(number: TreeNumber, files: StemFiles, options: TreeOptions) -> u8 {
+  claim never uses files except [files.read]
+
   grades = read_mill(options.mill)
   merged = read_harvest(files)
   ids = merged.entries.keys().filter(id => id.number == number).sorted()
@@ -219,6 +224,10 @@ fn read_harvest(files: StemFiles) -> Harvest {
 
 fn path_of(file: HaulerFile, folder: Path) -> Path { "{folder}/{file.name()}" }
 
+spec fn was_told_apart(output: Path, input: cli.File) -> Bool {
+  any io.is_same_file(a, b) returned false { a == output and b == input.path() }
+}
+
 fn save_hauler_files(folder: Path, files: [HaulerFile], inputs: [cli.File]) {
   // Each file is saved under its own name, and nothing else is written.
   claim before io.save(path, contents, _) {
@@ -235,10 +244,23 @@ fn save_hauler_files(folder: Path, files: [HaulerFile], inputs: [cli.File]) {
     }
   }
 
+  // No file is saved until it has been found to be none of the inputs.
+  claim before io.save(path, _, _) {
+    every input in inputs { was_told_apart(path, input) }
+  }
+
   claim never uses files except [files.read, io.make_folders, io.lock, io.save]
 
-  for file in files {
-    for input in inputs {
+  for done, file in files {
+    invariant every earlier in files[..done], input in inputs {
+      was_told_apart(path_of(earlier, folder), input)
+    }
+
+    for checked, input in inputs {
+      invariant every earlier in inputs[..checked] {
+        was_told_apart(path_of(file, folder), earlier)
+      }
+
       if io.is_same_file(path_of(file, folder), input.path()) {
         fail Failure.bad_input("{input.text()}: a hauler's file would overwrite this input")
       }

@@ -191,6 +191,11 @@ test "no hauler's file is written if an input is bad, or would be overwritten" w
       == refusal("Lund.csv: a hauler's file would overwrite this input")
     expect read_file("Lund.csv") == small_table
     expect read_file("Berg.csv") is none
+
+    save("Lund.csv", file_of([]))
+    expect run_command("tally mon Lund.csv --mill mill.csv --out .")
+      == refusal("Lund.csv: a hauler's file would overwrite this input")
+    expect scenarios.read_file_bytes("Lund.csv") == stem_file.encode(file_of([]))
   })
 }
 
