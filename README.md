@@ -61,7 +61,7 @@ is the solid wood in one truckload. A grade's rows have to agree on the hauler a
 ## What's proved, and what's tested
 
 `stet prove` proves the following for every input. The numbers are those of the rules in NOTES.md.
-Except for the reader's freedom from panics, the proofs are about runs that finish. They cover the
+Except for freedom from panics, the proofs are about runs that finish. They cover the
 tally's piles and lists, and laying those out as text is only tested.
 
 | Rule | Proved | Where the proof stops |
@@ -70,13 +70,12 @@ tally's piles and lists, and laying those out as text is only tested.
 | 1, 3 | Each pile has exactly the number and the volume of the sound logs of its landing and grade, and no pile is empty. A log's volume is that of its one-centimeter slices, calibrated and then rounded. | That the slices' formula gives real cubic meters is only tested. |
 | 2 | Every calibration in the files is taken in under its machine, and a file is refused for its calibrations exactly when one contradicts another. The tally measures each tree under the last one that its machine made before it. No later one, and no other machine's, affects that choice. | That `tree` shows the same calibration is only tested. |
 | 3 | A log is sound exactly when it has a length, ends on the measured trunk and overlaps no other log. So no centimeter of a counted log is off the trunk or in another log. Each other log is listed once, with a fault that it has. | Which fault is named, if it has several, is only tested. |
-| 4 | A log gets the grade of the first row that its species and its calibrated, rounded-down sizes fit, and has none only if no row fits. Rounding never gives a grade to a log that's too short or too thin for it. | Reading the table is only tested. A log can be over a row's maximum by the fraction that's rounded off. |
+| 4 | A log gets the grade of the first row that its species and its calibrated, rounded-down sizes fit, and has none only if no row fits. Rounding never gives a grade to a log that's too short or too thin for it. | The table is the one parsed from the file that was named, but the parsing is only tested. A log can be over a row's maximum by the fraction that's rounded off. |
 | 5 | The loads worked out for a pile clear it, and none is empty or over the truck's size. | That the report and the haulers' files show these loads, for that grade's truck, is only tested. |
 | 6 | There's one file for each hauler in the table. It's made from each of that hauler's piles once, and no others. With `--out`, a run that completes has saved every one of those files, from the same tally that it prints, and saves no other. No file is saved until the system has said that it isn't one of the inputs, and no file's name is over 255 bytes. | Turning a file's piles into CSV, joining its name to the folder's, and refusing names that a disk would confuse, are only tested. |
-| 7 | No bytes make the reader panic, and it accepts a file only if the checksum is right. Once a stem file or the table has been refused, no tally is printed and no hauler's file is saved. | That the reader follows FORMAT.md is only tested. A checksum can't notice every change. |
+| 7 | No bytes make the reader panic, and it accepts a file only if the checksum is right. Once a stem file or the table has been refused, no tally is printed and no hauler's file is saved. | That the reader follows FORMAT.md is only tested. A checksum can't notice every change. The table has none, so one that's cut short but still well formed is accepted. |
 
-src/stem_file.stet also says `must not panic`, which covers the writer too. Only `stet release` checks
-that line, and `stet prove` doesn't.
+The writer of stem files, which `sample` uses, is also proved not to panic.
 
 Only tested:
 - The reader is compared with a plain one that's written from FORMAT.md, on drawn and altered records

@@ -173,6 +173,17 @@ fn save_sample(folder: Path, files: [(Text, List<u8>)]) {
 }
 
 fn read_mill(file: cli.File) -> Mill {
+  // The table is what was parsed from the whole of this file, and no refusal is passed over.
+  claim if succeeds {
+    last io.read_text(path, _) returned whole
+      and path == file.path()
+      and last mill.parse(parsed) returned table
+      and parsed == whole
+      and table == result
+  }
+
+  claim if succeeds { io.read_text never failed and mill.parse never failed }
+
   text = io.read_text(file.path()) catch e { fail Failure.bad_input(e.unquoted()) }
   mill.parse(text) catch e { fail Failure.bad_input("{file.text()}: {e.message}") }
 }

@@ -112,6 +112,8 @@ fn read_cuts(edit input: Cursor) -> Cuts {
 }
 
 pub fn encode(file: StemFile) -> List<u8> {
+  claim never panics
+
   var out = copy magic.bytes
   out.push(version)
   out.put_le32(file.machine)
