@@ -286,3 +286,25 @@ test "tree shows a tree's calibration, logs and shape" with scenarios {
     expect run_command("tree 7 mon --mill mill.csv") == refusal("there's no tree 7 in these files")
   })
 }
+
+test "tree shows each machine's last copy of the tree, under its own calibration" with scenarios {
+  with_tool(() => {
+    save("old", file_of([pole(7, 120, [cut(0, 300)])], saved: 500))
+    save("new", file_of([pole(7, 120, [cut(0, 400)])]))
+    save("other", file_of([pole(7, 120, [cut(0, 500)])], machine: 2))
+    save("set", file_of([], [calibration(60, 1100), calibration(120, 900)], machine: 2))
+
+    lines = run_command("tree 7 other new old set --mill mill.csv").stdout
+      .lines()
+      .map(line => line.words().list().join(" "))
+      .filter(line => ["Tree ", "Calibrated ", "1 "].any(start => line.starts_with(start)))
+    expect lines == [
+      "Tree 7 of machine 1, pine",
+      "Calibrated not yet",
+      "1 0-400 400 200 0.126 saw",
+      "Tree 7 of machine 2, pine",
+      "Calibrated 1970-01-01T00:01:00.000Z, diameters × 1.100, lengths × 1.000",
+      "1 0-500 500 220 0.190 saw",
+    ]
+  })
+}
