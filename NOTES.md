@@ -6,16 +6,30 @@
 - **Who hauls a pile?** The spec doesn't say. The mill's table names a hauler and a truck size for
   each grade, and a pile is one grade at one landing.
 - **What if a repeated tree has changed?** It's taken as a correction. The copy in the file that the
-  machine saved last replaces the whole tree, and the tree is reported.
+  machine saved last replaces the whole tree, and the tree is reported. The exit code stays 0, even
+  if the copies tie or a machine has reused a number. Such a run could exit with 1, or be refused.
+- **Is a 410.9 cm log within a maximum of 410?** It's taken to be, since sizes are rounded down.
+  Comparing exactly would leave it with no grade between rows that end at 410 and begin at 411.
+- **Should loads go by whole logs?** They go by volume, so three logs of 0.126 m³ make two loads of
+  0.2 m³, though no two of them fit together. Any remainder gets a truck, even one that's shown as
+  0.000 m³. Packing whole logs, or setting a smallest load, would change the counts.
+- **What becomes of the file of a hauler who leaves the table?** It's left alone, so it goes on
+  listing piles that another hauler now has. Removing it would need a record of which files in the
+  folder are this program's.
+- **Must the haulers' files change all at once?** They're replaced one by one, so after a failed run
+  a pile that changed hauler can be in two files or none. A journal in the folder could undo that.
+- **Are "Bridge" and "bridge " one landing?** They're taken as two, each with its own loads. They
+  could be merged, at the risk of joining two real places.
 
 ## Rules that must always hold
 1. Each log is counted once, even when a later file repeats earlier trees.
 2. A calibration applies only to trees that its machine measured after it.
 3. A log that overlaps another, or runs beyond the measured trunk, is reported and is in no load.
-4. A log gets a grade only if it has the length and diameter that the mill asks for.
-5. The loads shown for a pile are enough to clear it, and no truck is sent for nothing.
+4. A log gets a grade only if it has the length and diameter that the mill asks for, in whole
+   centimeters and millimeters.
+5. The loads shown for a pile are enough to clear its volume, and none of them is empty.
 6. A hauler's file has all of that hauler's piles, and nobody else's.
-7. A damaged file is refused. It never turns into a smaller tally.
+7. A damaged stem file is refused. It never turns into a smaller tally.
 
 ## Other rules
 - A tree is known by its machine and its number. A machine that reused a number would have the two
@@ -44,8 +58,7 @@
   slash, a backslash or a control character.
 - A hauler's file is made for a spreadsheet. It begins with a byte-order mark, and a `'` goes before
   a name that would be taken for a formula or changed as a number, such as `=Gate`, `3-4` or `007`.
-- A hauler with no piles gets a file with just the header. The file of a hauler who's no longer in
-  the table is left alone.
+- A hauler with no piles gets a file with just the header.
 - Each hauler's file is replaced whole. If a run fails partway, the rest are still the old ones
   until it's run again. A hauler's file never replaces an input.
 - `sample` never replaces a file, and exits with 3 if one of its names is taken.

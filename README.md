@@ -46,6 +46,7 @@ The tally above prints:
 | 1 | The tally is complete, but some logs were left out, as they are in the sample |
 | 2 | An argument or an input can't be used, and nothing was written |
 | 3 | Some output couldn't be written |
+| 141 | What was reading the output stopped early, as `head` does |
 
 ## The mill's table
 
@@ -71,7 +72,7 @@ tally's piles and lists, and laying those out as text is only tested.
 | 2 | Every calibration in the files is taken in under its machine, and a file is refused for its calibrations exactly when one contradicts another. The tally measures each tree under the last one that its machine made before it. No later one, and no other machine's, affects that choice. | That `tree` shows the same calibration is only tested. |
 | 3 | A log is sound exactly when it has a length, ends on the measured trunk and overlaps no other log. So no centimeter of a counted log is off the trunk or in another log. Each other log is listed once, with a fault that it has. | Which fault is named, if it has several, is only tested. |
 | 4 | A log gets the grade of the first row that its species and its calibrated, rounded-down sizes fit, and has none only if no row fits. Rounding never gives a grade to a log that's too short or too thin for it. | The table is the one parsed from the file that was named, but the parsing is only tested. A log can be over a row's maximum by the fraction that's rounded off. |
-| 5 | The loads worked out for a pile clear it, and none is empty or over the truck's size. | That the report and the haulers' files show these loads, for that grade's truck, is only tested. |
+| 5 | The loads worked out for a pile add up to its volume, and none is empty or over the truck's size. | Whole logs may need more trucks than their volume does. That the report and the haulers' files show these loads, for that grade's truck, is only tested. |
 | 6 | There's one file for each hauler in the table. It's made from each of that hauler's piles once, and no others. With `--out`, a run that completes has saved every one of those files, from the same tally that it prints, and saves no other. No file is saved until the system has said that it isn't one of the inputs, and no file's name is over 255 bytes. | Turning a file's piles into CSV, joining its name to the folder's, and refusing names that a disk would confuse, are only tested. |
 | 7 | No bytes make the reader panic, and it accepts a file only if the checksum is right. Once a stem file or the table has been refused, no tally is printed and no hauler's file is saved. | That the reader follows FORMAT.md is only tested. A checksum can't notice every change. The table has none, so one that's cut short but still well formed is accepted. |
 
@@ -87,7 +88,9 @@ Only tested:
 - Volumes are compared with textbook shapes, and with thin slices that use the real π.
 - Reading the table, the command line, the error messages, and the `tree` and `sample` commands.
 - Two runs that write to one folder at once, and a crash or a failing disk during a save.
+- Very many calibrations, landings, trees or rows of the table are read quickly, in several orders.
 
 Checked as it runs: a total that overflowed would stop the program, and not wrap around.
 
-A million trees, in 245 MB of files, were tallied in about 2 seconds with 750 MB of memory.
+A million trees, in 245 MB of files, were tallied in about 2 seconds with 750 MB of memory. Each log
+is tried against the table's rows in turn, so a very long table slows that down.
