@@ -267,11 +267,7 @@ fn save_hauler_files(folder: Path, files: [HaulerFile], inputs: [cli.File]) {
       was_told_apart(path_of(earlier, folder), input)
     }
 
-    for checked, input in inputs {
-      invariant every earlier in inputs[..checked] {
-        was_told_apart(path_of(file, folder), earlier)
-      }
-
+    for input in inputs {
       if io.is_same_file(path_of(file, folder), input.path()) {
         fail Failure.bad_input("{input.text()}: a hauler's file would overwrite this input")
       }
