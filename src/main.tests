@@ -168,6 +168,31 @@ test "a hauler with no piles isn't left with an old file" with scenarios {
   })
 }
 
+fn left_over_refusal(names: Str) -> CommandResult {
+  refusal("haulers' files are left over in the --out folder, so move or remove them: {names}")
+}
+
+fn files_on_disk() -> Map<Text, List<u8>> { scenarios.main_host().edit_disk(disk => disk.files) }
+
+test "a hauler who leaves the table stops the run until the old file is moved" with scenarios {
+  with_tool(() => {
+    command = "tally demo/early.stem demo/late.stem --out haulers --mill"
+    expect run_command("sample --out demo").exit_code == 0
+    expect run_command("{command} demo/mill.csv").exit_code == 1
+    old_table = read_file("demo/mill.csv") else panic("the sample has a table")
+    write_file("new.csv", old_table.replace("berg", "moe"))
+
+    before = files_on_disk()
+    expect run_command("{command} new.csv") == left_over_refusal("berg.csv")
+    expect files_on_disk() == before
+
+    bergs = read_file("haulers/berg.csv")
+    scenarios.remove_file("haulers/berg.csv")
+    expect run_command("{command} new.csv").exit_code == 1
+    expect read_file("haulers/moe.csv") == bergs
+  })
+}
+
 test "a spreadsheet doesn't garble a landing's or a grade's name" with scenarios {
   with_tool(() => {
     // Excel takes a file with no byte-order mark for another encoding, and a bare 3-4 for a date.
