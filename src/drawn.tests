@@ -101,6 +101,30 @@ fn draw_rows(edit rng: Rng) -> List<TableRow> {
   })
 }
 
+// The names and contents of what's in a folder before a run: haulers' files, and files that only
+// just differ from those.
+pub fn folder(seed: Int) -> List<(Text, List<u8>)> {
+  var rng = random.new(seed)
+  header = "landing,grade,logs,volume_m3,loads,last_load_m3"
+  names: List<Text> = ["Berg.csv", "Lund.csv", "berg.csv", "Moe.csv", "Åsa (copy).csv", ".csv"]
+  other_names: List<Text> = ["Moe.CSV", "Moe.csv.bak", "Moecsv", "old.csv/Moe.csv"]
+  other_starts = [concat([header, ",notes"]), concat([" ", header]), concat(["\n", header]), [0xff]]
+  later_lines = [concat(["Bridge,saw,2,0.251,2,0.001"]), concat([","]), [0xc5], [], concat([" \t"])]
+
+  List.filled_by(rng.between(0, 5), _ => {
+    name = pick(edit rng, if rng.below(4) == 0 { other_names } else { names })
+    start = if rng.below(4) == 0 { pick(edit rng, other_starts) } else { concat([header]) }
+    var contents = concat([pick(edit rng, ["", "\u{feff}"]), start])
+    for line in picks(edit rng, later_lines, at_most: 3) {
+      contents.extend(pick(edit rng, ["\n", "\r\n"]))
+      contents.extend(line)
+    }
+
+    contents.extend(pick(edit rng, ["", "\n", "\r\n"]))
+    (name, contents)
+  })
+}
+
 pub fn table_text(rows: [TableRow]) -> Text {
   var text: Text = table_header
   for row in rows {

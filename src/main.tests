@@ -193,6 +193,52 @@ test "a hauler who leaves the table stops the run until the old file is moved" w
   })
 }
 
+test "a run leaves no piles in the folder but its own, or else changes nothing" (
+  seed: Int,
+  later_seed: Int,
+) with scenarios {
+  with_tool(() => {
+    for (name, contents) in drawn.folder(seed) { write_file("o/{name}", contents) }
+    for job in [drawn.job(seed), drawn.job(later_seed)] {
+      command = save_job(job)
+      written = job.rows.map(row => "{row.hauler}.csv")
+      before = files_on_disk()
+      result = run_command(command)
+      after = files_on_disk()
+
+      left_over = model.files_with_piles("o", before).filter(name => not written.has(name))
+      if left_over.is_empty() {
+        expect result.exit_code is 0 | 1
+        expected = model.expected_of(job.files, job.rows)
+        var wanted = before
+        for row in job.rows {
+          text = expected.hauler_file(row.hauler, job.rows) else panic("the hauler has a row")
+          wanted["o/{row.hauler}.csv"] = text.into_bytes()
+        }
+
+        expect after == wanted
+      } else {
+        expect result == left_over_refusal(left_over.join(", "))
+        expect after == before
+      }
+    }
+  })
+}
+
+test "two runs at once with different haulers don't both leave their files" with scenarios {
+  with_tool(() => {
+    write_file("new.csv", small_table.replace("Berg", "Moe"))
+    check_concurrent("tally mon --mill mill.csv --out o", "tally mon --mill new.csv --out o")
+
+    runs = ["mill", "new"].map(table => {
+      scenarios.start_command("tally mon --mill {table}.csv --out p")
+    })
+
+    expect runs.filter_map(run => run.wait_for_exit(10s)).sorted() == [0, 2]
+    expect ["Berg", "Moe"].count(hauler => read_file("p/{hauler}.csv") is not none) == 1
+  })
+}
+
 test "a spreadsheet doesn't garble a landing's or a grade's name" with scenarios {
   with_tool(() => {
     // Excel takes a file with no byte-order mark for another encoding, and a bare 3-4 for a date.

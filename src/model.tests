@@ -181,6 +181,19 @@ pub fn Expected.hauler_file(self, hauler: Str, rows: [TableRow]) -> Text? {
   text
 }
 
+// Returns the names of the haulers' files directly in the folder that list piles, in order.
+pub fn files_with_piles(folder: Str, disk: Map<Text, List<u8>>) -> List<Text> {
+  disk
+    .filter_map((path, contents) => {
+      name = try path.strip_prefix("{folder}/")
+      lines = contents.utf8_lossy().trim_prefix("\u{feff}").lines().map(line => "{line}")
+      has_piles = lines.first() == "landing,grade,logs,volume_m3,loads,last_load_m3"
+        and lines[1..].any(line => not line.is_blank())
+      if has_piles and name.ends_with(".csv") and not name.contains("/") { "{name}" } else { none }
+    })
+    .sorted()
+}
+
 fn tally_of(files: [StemFile], rows: [TableRow]) -> Tally {
   var merged = Harvest.new()
   for file in files { merged.add_file(stem_file.decode(stem_file.encode(file))) }
@@ -229,4 +242,13 @@ test "the drawn jobs often have each thing that the rules are about" {
   expect untied.count(job => not expected_of(job.files, job.rows).revised.is_empty()) >= 20
   expect results.count(each => each.piles.count(((_, grade), _) => grade is not none) >= 3) >= 20
   expect results.count(each => each.piles.any((_, volumes) => volumes.size >= 3)) >= 20
+}
+
+test "the drawn folders often have no file with piles, one, or several" {
+  counts = List.filled_by(200, seed => {
+    disk = Map.of(drawn.folder(seed), ((name, contents)) => ("o/{name}", contents))
+    files_with_piles("o", disk).size
+  })
+
+  for wanted in [0, 1, 2] { expect counts.count(count => min(count, 2) == wanted) >= 20 }
 }
