@@ -13,9 +13,6 @@
 - **Should loads go by whole logs?** They go by volume, so three logs of 0.126 m³ make two loads of
   0.2 m³, though no two of them fit together. Any remainder gets a truck, even one that's shown as
   0.000 m³. Packing whole logs, or setting a smallest load, would change the counts.
-- **What becomes of the file of a hauler who leaves the table?** It's left alone, so it goes on
-  listing piles that another hauler now has. Removing it would need a record of which files in the
-  folder are this program's.
 - **Must the haulers' files change all at once?** They're replaced one by one, so after a failed run
   a pile that changed hauler can be in two files or none. A journal in the folder could undo that.
 - **Are "Bridge" and "bridge " one landing?** They're taken as two, each with its own loads. They
@@ -30,6 +27,9 @@
 5. The loads shown for a pile are enough to clear its volume, and none of them is empty.
 6. A hauler's file has all of that hauler's piles, and nobody else's.
 7. A damaged stem file is refused. It never turns into a smaller tally.
+8. When a run with `--out` ends with 0 or 1, the only haulers' files in that folder that list piles
+   are the ones that it wrote.
+9. A run that's refused leaves every file in the folder as it was.
 
 ## Other rules
 - A tree is known by its machine and its number. A machine that reused a number would have the two
@@ -61,4 +61,9 @@
 - A hauler with no piles gets a file with just the header.
 - Each hauler's file is replaced whole. If a run fails partway, the rest are still the old ones
   until it's run again. A hauler's file never replaces an input.
+- In the search for left-over files, `.csv` has to be in lower case, and a line of only whitespace is
+  blank. Names are listed in the order of their bytes. Pipes and devices are ignored.
+- A link in the `--out` folder is judged by what it leads to, so a second name for a hauler's file
+  can be left over. A `.csv` link that leads nowhere, or out of the folder, can't be read.
+- On a disk that ignores case, BERG.csv is berg's file, and is replaced. Elsewhere it's another file.
 - `sample` never replaces a file, and exits with 3 if one of its names is taken.

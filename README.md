@@ -44,9 +44,26 @@ The tally above prints:
 |-|-|
 | 0 | All went well |
 | 1 | The tally is complete, but some logs were left out, as they are in the sample |
-| 2 | An argument or an input can't be used, and nothing was written |
+| 2 | An argument or an input can't be used, or a hauler's file is left over. Nothing was written |
 | 3 | Some output couldn't be written |
 | 141 | What was reading the output stopped early, as `head` does |
+
+## Left-over files
+
+If a hauler leaves the table, the old file would still send trucks to piles that another hauler now
+has. So with `--out`, a file directly in the folder is *left over* if all of these hold:
+
+- Its name ends in `.csv`, and this run wouldn't replace it.
+- Its first line is the header of a hauler's file, with or without the byte-order mark, and with
+  either line ending.
+- Some later line isn't blank.
+
+`tally` then names every such file and exits with 2, without printing or saving anything. Move or
+remove them, and run it again. It never changes or deletes one itself. A `.csv` file that has to be
+checked but can't be read stops the run in the same way. Other files and folders are ignored.
+
+**A file whose header has been changed isn't recognized,** even if a spreadsheet only put quotes or
+semicolons in it.
 
 ## The mill's table
 

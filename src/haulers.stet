@@ -1,10 +1,13 @@
-// Makes the file that each hauler is sent, which lists only that hauler's piles.
+// Makes the file that each hauler is sent, which lists only that hauler's piles, and recognizes one
+// from an earlier run.
 import csv
 import ./mill { Hauler, Mill }
 import ./report
 import ./tally { Pile, PileId, Tally }
 
 const byte_order_mark = "\u{feff}"  // Without it, Excel doesn't read a file as UTF-8.
+const header = "landing,grade,logs,volume_m3,loads,last_load_m3"
+pub const max_header_bytes = byte_order_mark.size + header.size + "\r\n".size
 
 pub data HaulerFile { hauler: Hauler, piles: List<(PileId, Pile)> }
 
@@ -66,7 +69,7 @@ pub fn HaulerFile.name(self) -> Text {
 // The file is for a spreadsheet, which has to leave the names in the first two columns as they are.
 pub fn HaulerFile.contents(self) -> Text {
   var writer = csv.Writer.for_people(',', [:words, :words])
-  writer.write_row(["landing", "grade", "logs", "volume_m3", "loads", "last_load_m3"])
+  writer.write_row(header.split(',').map(name => "{name}"))
   for (id, pile) in @piles {
     grade = id.grade else panic("only a graded pile has a hauler")
     loads = pile.loads(grade.load)
@@ -75,4 +78,15 @@ pub fn HaulerFile.contents(self) -> Text {
   }
 
   byte_order_mark + writer.take_text()
+}
+
+// Returns none unless the first line is the header of a hauler's file.
+pub fn after_header(contents: [u8]) -> [u8]? {
+  rest = try (contents.strip_prefix(byte_order_mark) else contents).strip_prefix(header)
+  rest.strip_prefix("\r\n") else rest.strip_prefix("\n")
+}
+
+// A spreadsheet may have saved the file again in another encoding, so its rows needn't be UTF-8.
+pub fn lists_piles(contents: [u8]) -> Bool {
+  after_header(contents) is some(rows) and not rows.utf8_lossy().is_blank()
 }

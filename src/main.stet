@@ -2,6 +2,7 @@
 import cli
 import io
 import system
+import unicode
 import ./harvest { Harvest, mentions_in }
 import ./haulers { HaulerFile }
 import ./mill { Mill }
@@ -276,9 +277,59 @@ fn save_hauler_files(folder: Path, files: [HaulerFile], inputs: [cli.File]) {
 
   io.make_folders(folder)
 
-  // Without this, two runs at once could leave the haulers with files from different tallies.
+  // Without this, two runs at once could leave the haulers with files from different tallies, or
+  // each miss the files that the other leaves over.
   _lock = io.lock("{folder}/")
+  refuse_left_overs(folder, files)
   for file in files { io.save(path_of(file, folder), file.contents()) }
+}
+
+// Fails if the folder has a file that would still list piles once these have been saved, or may.
+fn refuse_left_overs(folder: Path, files: [HaulerFile]) {
+  names = names_kept(folder, files) catch e { fail Failure.bad_input(e.unquoted()) }
+  var left_over = List<Text>(), problems = List<Text>()
+  for name in names {
+    if not name.ends_with(".csv") { continue }
+    is_left_over = has_piles(folder, name) catch e {
+      problems.push("can't tell whether a file is left over: {e.unquoted()}")
+      continue
+    }
+
+    if is_left_over { left_over.push(name) }
+  }
+
+  if not left_over.is_empty() {
+    advice = "haulers' files are left over in the --out folder, so move or remove them"
+    problems.push("{advice}: {left_over.join(", ")}")
+  }
+
+  if not problems.is_empty() { fail Failure.bad_input(problems.join("; ")) }
+}
+
+// Returns the names in the folder that saving these files wouldn't replace, in order.
+fn names_kept(folder: Path, files: [HaulerFile]) -> List<Text> {
+  names = io.list_names(folder)
+  written = Set.of(files.map(file => file.name()))
+
+  // A disk that ignores case may list one of these files under another spelling.
+  unlisted = written.difference(Set.of(names))
+  spellings = Map.of(unlisted.keys(), name => (unicode.name_key(name), name))
+  names.filter(name => {
+    is_respelled = spellings.get(unicode.name_key(name)) is some(spelling)
+      and io.is_same_file("{folder}/{name}", "{folder}/{spelling}")
+    not written.has(name) and not is_respelled
+  })
+}
+
+fn has_piles(folder: Path, name: Str) -> Bool {
+  path: Path = "{folder}/{name}"
+  if io.stat(path) is some(stat) and stat.kind != :file { return false }
+
+  // Any other file may be huge, so only its start is read.
+  file = io.open(path)
+  var start = List<u8>()
+  file.read_with(max_bytes: haulers.max_header_bytes, chunk => start.extend(chunk))
+  haulers.after_header(start) is not none and haulers.lists_piles(file.read_all())
 }
 
 fn print(text: Str) {

@@ -193,6 +193,85 @@ test "a hauler who leaves the table stops the run until the old file is moved" w
   })
 }
 
+// Saves a.stem, whose tree 1 gives two logs at Bridge, and a table in which moe hauls them.
+fn save_two_logs() {
+  tree = thin_pine(1, 10, [cut(0, 300), cut(300, 600)])
+  save("a.stem", file_of([tree], machine: 7, saved: 28))
+  write_file("mill.csv", fixtures.table_header + "pulp,,290,510,60,600,moe,40\n")
+}
+
+fn thin_pine(number: TreeNumber, measured: stems.Time, cuts: stems.Cuts) -> Tree {
+  Tree { ..pole(number, measured, cuts), readings: List.filled(62, Reading(60)) }
+}
+
+const two_logs = """
+  Landing  Grade  Hauler  Logs     m³  Loads  Last load m³
+  Bridge   pulp   moe        2  0.017      1         0.017
+  Total                      2  0.017      1
+
+  """
+
+const bare_header = "landing,grade,logs,volume_m3,loads,last_load_m3\n"
+const bridge_row = "Bridge,pulp,2,0.017,1,0.017\r\n"
+
+test "other files, folders and haulers' files with no piles aren't left over" with scenarios {
+  with_tool(() => {
+    save_two_logs()
+    write_file("out/berg.csv", hauler_header + "\r\n")
+    write_file("out/moe.csv", hauler_header + "Quarry,pulp,1,0.008,1,0.008\r\n")
+    write_file("out/prices.csv", "grade,price\npulp,38\n")
+    write_file("out/lund.txt", bare_header + bridge_row)
+    write_file("out/old.csv/lund.csv", bare_header + bridge_row)
+    expect run_command("tally a.stem --mill mill.csv --out out")
+      == CommandResult { stdout: two_logs }
+    expect read_file("out/moe.csv") == hauler_header + bridge_row
+  })
+}
+
+test "every file that's left over is named, in order" with scenarios {
+  with_tool(() => {
+    save_two_logs()
+    write_file("out/berg.csv", hauler_header + bridge_row)
+    write_file("out/lund.csv", bare_header + "Quarry,pulp,1,0.008,1,0.008")
+    expect run_command("tally a.stem --mill mill.csv --out out")
+      == left_over_refusal("berg.csv, lund.csv")
+  })
+}
+
+test "a .csv file that can't be checked stops the run" with scenarios {
+  with_tool(() => {
+    for name in ["o/a.csv", "o/a.txt"] { write_file(name, "") }
+    scenarios.main_host().edit_disk(disk => { disk.denied = ["o/a.csv", "o/a.txt"] })
+    unreadable = "can't tell whether a file is left over: o/a.csv: access is denied"
+    before = files_on_disk()
+    expect run_command("tally mon --mill mill.csv --out o") == refusal(unreadable)
+    expect files_on_disk() == before
+
+    // It doesn't hide the files that are known to be left over.
+    write_file("o/b.csv", hauler_header + bridge_row)
+    result = run_command("tally mon --mill mill.csv --out o")
+    expect result.stderr.contains(unreadable) and result.stderr.ends_with("remove them: b.csv\n")
+  })
+}
+
+test "a hauler's file in another case is left over, unless the disk ignores case" with scenarios {
+  with_tool(() => {
+    ignores_case = each(false, true)
+    scenarios.main_host().edit_disk(disk => { disk.ignores_case = ignores_case })
+    write_file("o/BERG.csv", hauler_header + bridge_row)
+    result = run_command("tally mon --mill mill.csv --out o")
+    if ignores_case {
+      expect result == CommandResult { stdout: piles }
+      expect read_file("o/BERG.csv") == hauler_header + "Bridge,saw,2,0.251,2,0.001\r\n"
+
+      write_file("o/ Berg.csv", hauler_header + bridge_row)
+      expect run_command("tally mon --mill mill.csv --out o") == left_over_refusal(" Berg.csv")
+    } else {
+      expect result == left_over_refusal("BERG.csv")
+    }
+  })
+}
+
 test "a run leaves no piles in the folder but its own, or else changes nothing" (
   seed: Int,
   later_seed: Int,

@@ -32,6 +32,30 @@ expect_text demo/haulers/berg.csv 'Bridge Road,pine saw,345,95.766,3,11.766'
 expect_exit 0 "$PROGRAM" tree 121 demo/early.stem --mill demo/mill.csv
 expect_text out 'left out: overlaps log 2'
 
+tally_again() {
+  expect_exit "$1" "$PROGRAM" tally demo/early.stem --mill demo/mill.csv --out demo/haulers
+}
+
+# A pipe and a link to a folder are ignored, and a huge file of another kind isn't read through.
+mkdir demo/haulers/old
+ln -s old demo/haulers/old.csv
+mkfifo demo/haulers/pipe.csv
+dd if=/dev/null of=demo/haulers/huge.csv bs=1048576 seek=100000 2> /dev/null
+tally_again 1
+rm demo/haulers/huge.csv
+
+# A second name for a hauler's file would send another hauler to its piles.
+ln demo/haulers/berg.csv demo/haulers/Berg2.csv
+ln -s berg.csv demo/haulers/moe.csv
+tally_again 2
+expect_text err 'move or remove them: Berg2.csv, moe.csv'
+rm demo/haulers/Berg2.csv
+
+# A link that leads nowhere can't be checked.
+rm demo/haulers/berg.csv
+tally_again 2
+expect_text err 'moe.csv: no such file or folder'
+
 # A transfer that stopped early.
 head -c 50000 demo/late.stem > torn.stem
 expect_exit 2 "$PROGRAM" tally demo/early.stem torn.stem --mill demo/mill.csv
