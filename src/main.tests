@@ -56,6 +56,31 @@ test "faulty logs and changed trees are listed, and the exit code is 1" with sce
   })
 }
 
+test "a changed tree gives exit code 1, though no log is left out" with scenarios {
+  with_tool(() => {
+    save_two_logs()
+    site = stems.Site {
+      name: "Marsh",
+      landing: "Quarry",
+      trees: [thin_pine(1, 4096, [cut(0, 300)])],
+    }
+
+    save("b.stem", StemFile { machine: 7, saved: 5146, calibrations: [], sites: [site] })
+    stdout = """
+      Landing  Grade  Hauler  Logs     m³  Loads  Last load m³
+      Quarry   pulp   moe        1  0.008      1         0.008
+      Total                      1  0.008      1
+
+      Repeated with changes, and counted as last saved: 1 tree
+      Machine  Tree
+            7     1
+
+      """
+    expect run_command("tally a.stem b.stem --mill mill.csv{each("", " --out o")}")
+      == CommandResult { exit_code: 1, stdout }
+  })
+}
+
 test "a file with no trees gives an empty tally" with scenarios {
   with_tool(() => {
     save("idle", file_of([]))
