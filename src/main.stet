@@ -115,7 +115,15 @@ fn run_tally(files: StemFiles, options: TallyOptions) -> u8 {
   }
 
   claim if succeeds {
-    last tally.count returned counts and (result == 0) == counts.left_out.is_empty()
+    last tally.count returned counts
+      and result == if counts.left_out.is_empty() and counts.revised.is_empty() { 0 } else { 1 }
+  }
+
+  // No wood drops out unannounced: with 0, every copy of a tree is the same as the one counted.
+  claim if succeeds and result == 0 {
+    last read_harvest returned merged and every mention in merged.mentions {
+      merged.entries.get(mention.stem.id()) is some(entry) and entry.stem == mention.stem
+    }
   }
 
   grades = read_mill(options.mill)

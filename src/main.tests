@@ -139,8 +139,7 @@ test "what's printed and each hauler's file are the model's" (seed: Int) with sc
 
     expect result.stdout.lines().map(line => line.words().list().join(" "))
       == expected.printed(job.rows)
-    expect (result.exit_code, result.stderr)
-      == (if expected.left_out.is_empty() { 0 } else { 1 }, "")
+    expect (result.exit_code, result.stderr) == (expected.exit_code(), "")
     for hauler in drawn.haulers {
       expect read_file("o/{hauler}.csv") == expected.hauler_file(hauler, job.rows)
     }
@@ -312,8 +311,8 @@ test "a run leaves no piles in the folder but its own, or else changes nothing" 
 
       left_over = model.files_with_piles("o", before).filter(name => not written.has(name))
       if left_over.is_empty() {
-        expect result.exit_code is 0 | 1
         expected = model.expected_of(job.files, job.rows)
+        expect result.exit_code == expected.exit_code()
         var wanted = before
         for row in job.rows {
           text = expected.hauler_file(row.hauler, job.rows) else panic("the hauler has a row")

@@ -167,6 +167,10 @@ pub fn Expected.printed(self, rows: [TableRow]) -> List<Text> {
   out
 }
 
+pub fn Expected.exit_code(self) -> Int {
+  if @left_out.size + @revised.size == 0 { 0 } else { 1 }
+}
+
 // Returns none for a hauler who isn't in the table.
 pub fn Expected.hauler_file(self, hauler: Str, rows: [TableRow]) -> Text? {
   if not rows.any(row => row.hauler == hauler) { return none }
