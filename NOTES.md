@@ -6,8 +6,7 @@
 - **Who hauls a pile?** The spec doesn't say. The mill's table names a hauler and a truck size for
   each grade, and a pile is one grade at one landing.
 - **What if a repeated tree has changed?** It's taken as a correction. The copy in the file that the
-  machine saved last replaces the whole tree, and the tree is reported. The exit code stays 0, even
-  if the copies tie or a machine has reused a number. Such a run could exit with 1, or be refused.
+  machine saved last replaces the whole tree, and the tree is reported.
 - **Is a 410.9 cm log within a maximum of 410?** It's taken to be, since sizes are rounded down.
   Comparing exactly would leave it with no grade between rows that end at 410 and begin at 411.
 - **Should loads go by whole logs?** They go by volume, so three logs of 0.126 m³ make two loads of
@@ -30,6 +29,7 @@
 8. When a run with `--out` ends with 0 or 1, the only haulers' files in that folder that list piles
    are the ones that it wrote.
 9. A run that's refused leaves every file in the folder as it was.
+10. `tally` exits with 0 only if no log was left out and no tree was changed.
 
 ## Other rules
 - A tree is known by its machine and its number. A machine that reused a number would have the two

@@ -43,7 +43,7 @@ The tally above prints:
 | Exit code | |
 |-|-|
 | 0 | All went well |
-| 1 | The tally is complete, but some logs were left out, as they are in the sample |
+| 1 | The tally is complete, but it lists a tree as repeated with changes, or logs that were left out, as in the sample |
 | 2 | An argument or an input can't be used, or a hauler's file is left over. Nothing was written |
 | 3 | Some output couldn't be written |
 | 141 | What was reading the output stopped early, as `head` does |

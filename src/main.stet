@@ -44,7 +44,7 @@ TreeOptions is cli.Cli { mill as "--mill TABLE" }
 // Each case holds the message for the user.
 type Failure = bad_input(Text) | write_failed(Text)
 
-const logs_left_out_code: u8 = 1
+const needs_attention_code: u8 = 1
 const bad_input_code: u8 = 2
 const write_failed_code: u8 = 3
 
@@ -136,7 +136,7 @@ fn run_tally(files: StemFiles, options: TallyOptions) -> u8 {
   }
 
   print(report.text(counted))
-  if counted.left_out.is_empty() { 0 } else { logs_left_out_code }
+  if counted.left_out.is_empty() and counted.revised.is_empty() { 0 } else { needs_attention_code }
 }
 
 // If several machines have a tree with this number, it shows them all.
