@@ -238,6 +238,28 @@ const two_logs = """
 const bare_header = "landing,grade,logs,volume_m3,loads,last_load_m3\n"
 const bridge_row = "Bridge,pulp,2,0.017,1,0.017\r\n"
 
+test "empty rows in the table are skipped, and still count as lines" with scenarios {
+  with_tool(() => {
+    save_two_logs()
+    trees = [thin_pine(1, 10, [cut(0, 300), cut(300, 600)]), thin_pine(2, 4096, [cut(0, 300)])]
+    save("c.stem", file_of(trees, machine: 7, saved: 5141))
+    (cleared, pulp) = (",,,,,,,\n", "pulp,,290,510,60,600,moe,40\n")
+    rows = "{cleared}pole,,600,900,50,200,berg,30\n , ,\n  \n{pulp}{cleared}"
+    write_file("mill.csv", fixtures.table_header + rows)
+    stdout = """
+      Landing  Grade  Hauler  Logs     m³  Loads  Last load m³
+      Bridge   pulp   moe        3  0.025      1         0.025
+      Total                      3  0.025      1
+
+      """
+    expect run_command("tally a.stem c.stem --mill mill.csv") == CommandResult { stdout }
+
+    write_file("mill.csv", "{fixtures.table_header}{cleared}{pulp}{cleared},,,,,,moe,\n")
+    expect run_command("tally a.stem --mill mill.csv")
+      == refusal("mill.csv: grade: can't be blank, on line 5")
+  })
+}
+
 test "other files, folders and haulers' files with no piles aren't left over" with scenarios {
   with_tool(() => {
     save_two_logs()
