@@ -57,6 +57,42 @@ test "a table is accepted just when every two of its rows agree" (
     == (not rows.is_empty() and grades_agree and not has_both_spellings)
 }
 
+// A row with one empty or blank cell for each choice. The last kind of cell takes two lines.
+fn empty_row(cells: [Choice]) -> Text { cells.map(kind => ["", "  ", "\" \n\""][kind]).join(",") }
+
+test "empty rows change nothing but the numbers of later lines" (
+  gaps: List<List<List<Choice>>>,
+  is_crlf: Bool,
+) {
+  ending = if is_crlf { "\r\n" } else { "\n" }
+
+  // A real row goes between each two gaps. Its grade has a line that only looks like an empty row.
+  var padded = "", plain = ""
+  for at, gap in gaps {
+    row = if at == 0 { "" } else { "\"g\n,,\n{at}\",,1,2,1,2,B,40{ending}" }
+    plain.add(row)
+    padded.add(row)
+    for cells in gap { padded.add(empty_row(cells) + ending) }
+  }
+
+  if plain.is_empty() {
+    expect mistake_in(padded) == "the table has no rows"
+  } else {
+    expect parse(table_header + padded).rows == parse(table_header + plain).rows
+    expect parse(table_header + padded.trim_suffix(ending)).rows == parse(table_header + plain).rows
+  }
+
+  for (row, mistake) in [
+    (",,,,,,B,", "grade: can't be blank"),
+    (",,B", "a row has a different number of cells than the header"),
+    (",,,,,,,,B", "a row has a different number of cells than the header"),
+    ("a,,2,1,1,2,B,40", "min_length_cm is above max_length_cm"),
+    (",,\"", "a quote isn't closed"),
+  ] {
+    expect mistake_in(padded + row) == "{mistake}, on line {2 + padded.count("\n")}"
+  }
+}
+
 test "a cell that can't be used is refused" {
   expect mistake_in("a,,1,2,1,2,B,0") == "load_m3: has to be more than 0, on line 2"
   expect mistake_in("a,,-1,2,1,2,B,40") == "min_length_cm: can't be negative, on line 2"
