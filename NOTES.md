@@ -53,6 +53,8 @@
   logs and volume, but has no hauler and no loads.
 - A load holds one pile's wood, and goes by volume alone.
 - The table's columns go by name. One that's missing or doubled is refused, and others are ignored.
+- In an empty row of the table, tabs, line breaks and Unicode's other spaces count as spaces. A row
+  isn't empty if it has something in a column that's ignored.
 - Landings and grades are told apart by their exact spelling. Two haulers whose names differ only in
   case are refused, and so is a name that's blank, is over 251 bytes, begins with a dot, or has a
   slash, a backslash or a control character.

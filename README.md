@@ -74,7 +74,8 @@ semicolons in it.
 
 A log gets the grade of the first row that it fits. The limits are inclusive, and the top is the end
 farther from the butt. The species is pine, spruce, birch, aspen or other, or empty for any. `load_m3`
-is the solid wood in one truckload. A grade's rows have to agree on the hauler and the load.
+is the solid wood in one truckload. A grade's rows have to agree on the hauler and the load. After
+the header, a row whose cells are all empty or only spaces is skipped, however many cells it has.
 
 ## What's proved, and what's tested
 
