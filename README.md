@@ -93,6 +93,9 @@ tally's piles and lists, and laying those out as text is only tested.
 | 5 | The loads worked out for a pile add up to its volume, and none is empty or over the truck's size. | Whole logs may need more trucks than their volume does. That the report and the haulers' files show these loads, for that grade's truck, is only tested. |
 | 6 | There's one file for each hauler in the table. It's made from each of that hauler's piles once, and no others. With `--out`, a run that completes has saved every one of those files, from the same tally that it prints, and saves no other. No file is saved until the system has said that it isn't one of the inputs, and no file's name is over 255 bytes. | Turning a file's piles into CSV, joining its name to the folder's, and refusing names that a disk would confuse, are only tested. |
 | 7 | No bytes make the reader panic, and it accepts a file only if the checksum is right. Once a stem file or the table has been refused, no tally is printed and no hauler's file is saved. | That the reader follows FORMAT.md is only tested. A checksum can't notice every change. The table has none, so one that's cut short but still well formed is accepted. |
+| 8 | No hauler's file is saved until the folder has been locked and listed, and each `.csv` name that the run wouldn't replace has been checked and cleared. A check that fails stops the run. | The check itself, which reads a file and tells whether it lists a hauler's piles, is only tested. So are the message, that other files don't stop a run, and that the lock is held to the end. Other programs can ignore the lock. |
+| 9 | A tally that refuses an input or the folder has saved no file and printed no tally, and exits with 2. `tally` never removes or renames a file. | |
+| 10 | A tally that completes exits with 0 exactly when it lists no log as left out and no tree as changed, and otherwise with 1. With 0, every copy of every tree that was read is the same as the one that's counted. | |
 
 The writer of stem files, which `sample` uses, is also proved not to panic.
 
@@ -103,8 +106,11 @@ Only tested:
 - The report, the exit code and the haulers' files are compared with a slow model. It draws tapered
   and bumpy trunks, cuts at any centimeter, files with several sites, and mill tables. Other tests
   shuffle, repeat and damage those files.
+- Drawn tallies are run into folders of drawn haulers' files and near misses, and the whole disk is
+  compared with the model's. Examples cover links, unreadable files and a disk that ignores case.
 - Volumes are compared with textbook shapes, and with thin slices that use the real π.
-- Reading the table, the command line, the error messages, and the `tree` and `sample` commands.
+- Reading the table and skipping its empty rows, the command line, the error messages, and the `tree`
+  and `sample` commands.
 - Two runs that write to one folder at once, and a crash or a failing disk during a save.
 - Very many calibrations, landings, trees or rows of the table are read quickly, in several orders.
 

@@ -62,6 +62,12 @@ spec fn has_good_input() -> Bool {
 }
 
 fn main() -> u8 {
+  // The exit code of a tally that finishes is passed on, and one that fails can't pass for it.
+  claim every run_tally returned code { result == code }
+  claim every run_tally failed failure {
+    result == if failure is :bad_input(_) { 2 } else { 3 }
+  }
+
   command = cli.read<Command>("stemtally") catch e { return cli.report(e) }
   run(command) catch failure {
     (code, message) = match failure {
@@ -118,6 +124,9 @@ fn run_tally(files: StemFiles, options: TallyOptions) -> u8 {
     last tally.count returned counts
       and result == if counts.left_out.is_empty() and counts.revised.is_empty() { 0 } else { 1 }
   }
+
+  // A run that's refused has saved and printed nothing.
+  claim if fails Failure.bad_input(_) { io.save never called and print never called }
 
   // No wood drops out unannounced: with 0, every copy of a tree is the same as the one counted.
   claim if succeeds and result == 0 {
@@ -242,7 +251,8 @@ fn read_harvest(files: StemFiles) -> Harvest {
   merged
 }
 
-fn path_of(file: HaulerFile, folder: Path) -> Path { "{folder}/{file.name()}" }
+fn path_in(folder: Path, name: Str) -> Path { "{folder}/{name}" }
+fn path_of(file: HaulerFile, folder: Path) -> Path { path_in(folder, file.name()) }
 
 spec fn was_told_apart(output: Path, input: cli.File) -> Bool {
   any io.is_same_file(a, b) returned false { a == output and b == input.path() }
@@ -269,6 +279,13 @@ fn save_hauler_files(folder: Path, files: [HaulerFile], inputs: [cli.File]) {
     every input in inputs { was_told_apart(path, input) }
   }
 
+  // Nor until the folder has been locked, and then found to have nothing left over.
+  claim before refuse_left_overs(_, _) { io.lock returned _ }
+  claim before io.save(_, _, _) {
+    last refuse_left_overs(checked, written) returned _ and checked == folder and written == files
+  }
+
+  claim if fails Failure(_) { io.save never called }
   claim never uses files except [files.read, io.make_folders, io.lock, io.save]
 
   for done, file in files {
@@ -292,11 +309,30 @@ fn save_hauler_files(folder: Path, files: [HaulerFile], inputs: [cli.File]) {
   for file in files { io.save(path_of(file, folder), file.contents()) }
 }
 
+spec fn was_cleared(folder: Path, name: Str) -> Bool {
+  any has_piles(parent, checked) returned false { parent == folder and checked == name }
+}
+
 // Fails if the folder has a file that would still list piles once these have been saved, or may.
 fn refuse_left_overs(folder: Path, files: [HaulerFile]) {
+  claim if succeeds {
+    last names_kept(listed, written) returned kept
+      and listed == folder
+      and written == files
+      and every name in kept {
+        if name.ends_with(".csv") { was_cleared(folder, name) }
+      }
+  }
+
   names = names_kept(folder, files) catch e { fail Failure.bad_input(e.unquoted()) }
   var left_over = List<Text>(), problems = List<Text>()
-  for name in names {
+  for done, name in names {
+    invariant if left_over.is_empty() and problems.is_empty() {
+      every earlier in names[..done] {
+        if earlier.ends_with(".csv") { was_cleared(folder, earlier) }
+      }
+    }
+
     if not name.ends_with(".csv") { continue }
     is_left_over = has_piles(folder, name) catch e {
       problems.push("can't tell whether a file is left over: {e.unquoted()}")
@@ -314,23 +350,44 @@ fn refuse_left_overs(folder: Path, files: [HaulerFile]) {
   if not problems.is_empty() { fail Failure.bad_input(problems.join("; ")) }
 }
 
+spec fn is_replaced(folder: Path, name: Str, files: [HaulerFile]) -> Bool {
+  any file in files {
+    file.name() == name or any io.is_same_file(a, b) returned true {
+      a == path_in(folder, name) and b == path_of(file, folder)
+    }
+  }
+}
+
 // Returns the names in the folder that saving these files wouldn't replace, in order.
 fn names_kept(folder: Path, files: [HaulerFile]) -> List<Text> {
+  claim if succeeds {
+    last io.list_names(path) returned listed
+      and path == folder
+      and every name in listed { result.has(name) or is_replaced(folder, name, files) }
+  }
+
   names = io.list_names(folder)
   written = Set.of(files.map(file => file.name()))
 
   // A disk that ignores case may list one of these files under another spelling.
   unlisted = written.difference(Set.of(names))
   spellings = Map.of(unlisted.keys(), name => (unicode.name_key(name), name))
-  names.filter(name => {
+  var kept = List<Text>()
+  for done, name in names {
+    invariant every earlier in names[..done] {
+      kept.has(earlier) or is_replaced(folder, earlier, files)
+    }
+
     is_respelled = spellings.get(unicode.name_key(name)) is some(spelling)
-      and io.is_same_file("{folder}/{name}", "{folder}/{spelling}")
-    not written.has(name) and not is_respelled
-  })
+      and io.is_same_file(path_in(folder, name), path_in(folder, spelling))
+    if not written.has(name) and not is_respelled { kept.push(name) }
+  }
+
+  kept
 }
 
 fn has_piles(folder: Path, name: Str) -> Bool {
-  path: Path = "{folder}/{name}"
+  path = path_in(folder, name)
   if io.stat(path) is some(stat) and stat.kind != :file { return false }
 
   // Any other file may be huge, so only its start is read.
@@ -341,6 +398,8 @@ fn has_piles(folder: Path, name: Str) -> Bool {
 }
 
 fn print(text: Str) {
+  claim if fails { fails Failure.write_failed(_) }
+
   io.with_stdout(add => add(text)) catch e {
     fail Failure.write_failed("the output is incomplete: {e.text()}")
   }
