@@ -3,19 +3,6 @@
 ## Open questions
 - **What has already been hauled?** The spec has no record of pickups, so a pile is everything that
   the given files say was cut for that landing.
-- **Who hauls a pile?** The spec doesn't say. The mill's table names a hauler and a truck size for
-  each grade, and a pile is one grade at one landing.
-- **What if a repeated tree has changed?** It's taken as a correction. The copy in the file that the
-  machine saved last replaces the whole tree, and the tree is reported.
-- **Is a 410.9 cm log within a maximum of 410?** It's taken to be, since sizes are rounded down.
-  Comparing exactly would leave it with no grade between rows that end at 410 and begin at 411.
-- **Should loads go by whole logs?** They go by volume, so three logs of 0.126 m³ make two loads of
-  0.2 m³, though no two of them fit together. Any remainder gets a truck, even one that's shown as
-  0.000 m³. Packing whole logs, or setting a smallest load, would change the counts.
-- **Must the haulers' files change all at once?** They're replaced one by one, so after a failed run
-  a pile that changed hauler can be in two files or none. A journal in the folder could undo that.
-- **Are "Bridge" and "bridge " one landing?** They're taken as two, each with its own loads. They
-  could be merged, at the risk of joining two real places.
 
 ## Rules that must always hold
 1. Each log is counted once, even when a later file repeats earlier trees.
@@ -32,6 +19,9 @@
 10. `tally` exits with 0 only if no log was left out and no tree was changed.
 
 ## Other rules
+- A pile is one grade at one landing. The mill's table names its hauler and its truck's size.
+- A repeated tree that has changed is a correction. The copy in the file that the machine saved last
+  replaces the whole tree, and the tree is reported.
 - A tree is known by its machine and its number. A machine that reused a number would have the two
   trees taken for copies of one, and reported as changed.
 - Of two different copies of a tree that were saved in the same second, the one that's read last is
@@ -45,24 +35,27 @@
 - A log that doesn't end after it starts is reported and left out, and spoils no other log.
 - The measured trunk ends at its last diameter. Cut positions are checked and shown as measured,
   before calibration.
-- Lengths and diameters are rounded down to a centimeter and a millimeter before grading. Nothing is
-  taken off for bark.
+- Lengths and diameters are rounded down to a centimeter and a millimeter before grading, so a log
+  of 410.9 cm is within a maximum of 410. Nothing is taken off for bark.
 - Volumes are shown to the nearest liter, so a column may not add up in its last digit. Loads are
   worked out before that rounding.
 - A sound log that fits no row is in its landing's "(no grade)" pile. It counts toward the total
   logs and volume, but has no hauler and no loads.
-- A load holds one pile's wood, and goes by volume alone.
+- A load holds one pile's wood, and goes by volume alone. So three logs of 0.126 m³ make two loads of
+  0.2 m³, though no two of them fit together. Any remainder gets a truck, even one shown as 0.000 m³.
 - The table's columns go by name. One that's missing or doubled is refused, and others are ignored.
 - In an empty row of the table, tabs, line breaks and Unicode's other spaces count as spaces. A row
   isn't empty if it has something in a column that's ignored.
-- Landings and grades are told apart by their exact spelling. Two haulers whose names differ only in
-  case are refused, and so is a name that's blank, is over 251 bytes, begins with a dot, or has a
-  slash, a backslash or a control character.
+- Landings and grades are told apart by their exact spelling, so "Bridge" and "bridge " are two
+  landings, each with its own loads.
+- Two haulers whose names differ only in case are refused, and so is a name that's blank, is over
+  251 bytes, begins with a dot, or has a slash, a backslash or a control character.
 - A hauler's file is made for a spreadsheet. It begins with a byte-order mark, and a `'` goes before
   a name that would be taken for a formula or changed as a number, such as `=Gate`, `3-4` or `007`.
 - A hauler with no piles gets a file with just the header.
-- Each hauler's file is replaced whole. If a run fails partway, the rest are still the old ones
-  until it's run again. A hauler's file never replaces an input.
+- The haulers' files are replaced one by one, each of them whole. If a run fails partway, the rest
+  are still the old ones, so a pile that changed hauler can be in two files or none until it's run
+  again. A hauler's file never replaces an input.
 - In the search for left-over files, `.csv` has to be in lower case, and a line of only whitespace is
   blank. Names are listed in the order of their bytes. Pipes and devices are ignored.
 - A link in the `--out` folder is judged by what it leads to, so a second name for a hauler's file
