@@ -58,7 +58,7 @@
   again. A hauler's file never replaces an input.
 - In the search for left-over files, `.csv` has to be in lower case, and a line of only whitespace is
   blank. Names are listed in the order of their bytes. Pipes and devices are ignored.
-- A link in the `--out` folder is judged by what it leads to, so a second name for a hauler's file
-  can be left over. A `.csv` link that leads nowhere, or out of the folder, can't be read.
+- A link in the `--out` folder is judged by what it leads to before the run, so a second name for a
+  hauler's file can be left over. A `.csv` link that leads nowhere, or out of the folder, can't be read.
 - On a disk that ignores case, BERG.csv is berg's file, and is replaced. Elsewhere it's another file.
 - `sample` never replaces a file, and exits with 3 if one of its names is taken.

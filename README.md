@@ -94,7 +94,7 @@ tally's piles and lists, and laying those out as text is only tested.
 | 6 | There's one file for each hauler in the table. It's made from each of that hauler's piles once, and no others. With `--out`, a run that completes has saved every one of those files, from the same tally that it prints, and saves no other. No file is saved until the system has said that it isn't one of the inputs, and no file's name is over 255 bytes. | Turning a file's piles into CSV, joining its name to the folder's, and refusing names that a disk would confuse, are only tested. |
 | 7 | No bytes make the reader panic, and it accepts a file only if the checksum is right. Once a stem file or the table has been refused, no tally is printed and no hauler's file is saved. | That the reader follows FORMAT.md is only tested. A checksum can't notice every change. The table has none, so one that's cut short but still well formed is accepted. |
 | 8 | No hauler's file is saved until the folder has been locked and listed, and each `.csv` name that the run wouldn't replace has been checked and cleared. A check that fails stops the run. | The check itself, which reads a file and tells whether it lists a hauler's piles, is only tested. So are the message, that other files don't stop a run, and that the lock is held to the end. Other programs can ignore the lock. |
-| 9 | A tally that refuses an input or the folder has saved no file and printed no tally, and exits with 2. `tally` never removes or renames a file. | |
+| 9 | A tally that exits with 2 has saved no file and printed no tally. | That each refusal gives 2 is only tested. |
 | 10 | A tally that completes exits with 0 exactly when it lists no log as left out and no tree as changed, and otherwise with 1. With 0, every copy of every tree that was read is the same as the one that's counted. | |
 
 The writer of stem files, which `sample` uses, is also proved not to panic.
