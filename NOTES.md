@@ -1,8 +1,9 @@
 # Notes
 
 ## Open questions
-- **What has already been hauled?** The spec has no record of pickups, so a pile is everything that
-  the given files say was cut for that landing.
+- **Should an emptying that's dated in the future be a problem?** One typed as 2072 for 2027 hides
+  all of its pile's wood, now and later. The ticket lists only two problems, so today that shows in
+  the account's gap, and not in the exit code. A harvester's clock that's behind can hide wood too.
 
 ## Rules that must always hold
 1. Each log is counted once, even when a later file repeats earlier trees.
@@ -10,13 +11,18 @@
 3. A log that overlaps another, or runs beyond the measured trunk, is reported and is in no load.
 4. A log gets a grade only if it has the length and diameter that the mill asks for, in whole
    centimeters and millimeters.
-5. The loads shown for a pile are enough to clear its volume, and none of them is empty.
-6. A hauler's file has all of that hauler's piles, and nobody else's.
+5. The loads shown for a pile clear exactly what's waiting, in the report and the haulers' files
+   alike, and none of them is empty.
+6. A hauler's file has all of that hauler's piles that pickups haven't cleared, and nobody else's.
 7. A damaged stem file is refused. It never turns into a smaller tally.
 8. When a run with `--out` ends with 0 or 1, the only haulers' files in that folder that list piles
    are the ones that it wrote.
 9. A run that's refused leaves every file in the folder as it was.
-10. `tally` exits with 0 only if no log was left out and no tree was changed.
+10. `tally` exits with 0 only if no log was left out, no tree was changed, and the account of
+    pickups has no problem.
+11. Each pickup is taken off once, and only from its own pile, however the lists are ordered or
+    repeated.
+12. Emptying a pile never removes wood that was measured later.
 
 ## Other rules
 - A pile is one grade at one landing. The mill's table names its hauler and its truck's size.
@@ -37,8 +43,8 @@
   before calibration.
 - Lengths and diameters are rounded down to a centimeter and a millimeter before grading, so a log
   of 410.9 cm is within a maximum of 410. Nothing is taken off for bark.
-- Volumes are shown to the nearest liter, so a column may not add up in its last digit. Loads are
-  worked out before that rounding.
+- Volumes are shown to the nearest liter, so a column may not add up in its last digit. For a
+  pile with no pickup, loads are worked out before that rounding.
 - A sound log that fits no row is in its landing's "(no grade)" pile. It counts toward the total
   logs and volume, but has no hauler and no loads.
 - A load holds one pile's wood, and goes by volume alone. So three logs of 0.126 m³ make two loads of
@@ -48,8 +54,16 @@
   isn't empty if it has something in a column that's ignored.
 - Landings and grades are told apart by their exact spelling, so "Bridge" and "bridge " are two
   landings, each with its own loads.
-- Two haulers whose names differ only in case are refused, and so is a name that's blank, is over
-  251 bytes, begins with a dot, or has a slash, a backslash or a control character.
+- In the table, two haulers whose names differ only in case are refused, and so is a name that's
+  blank, is over 251 bytes, begins with a dot, or has a slash, a backslash or a control character.
+- `tree` refuses a table that has the grade "(no grade)", as `tally` does.
+- A list of pickups is UTF-8. As in the table, the spaces that are dropped around a cell are plain
+  spaces and tabs, and a missing or doubled column is refused, even if the list has no rows.
+- A pickup's volume has only digits and a point, so `+1`, `1e2` and `1.0000` are refused. `yes` and
+  `no` have to be in lower case.
+- A pickup's time may have `t` or a space for `T`, and `z` for `Z`, but an offset such as `+01` or
+  `+0100` is refused. A leap second counts as the second before it.
+- If two rows of one waybill disagree, the message names the one that's read later.
 - A hauler's file is made for a spreadsheet. It begins with a byte-order mark, and a `'` goes before
   a name that would be taken for a formula or changed as a number, such as `=Gate`, `3-4` or `007`.
 - A hauler with no piles gets a file with just the header.
