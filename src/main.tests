@@ -114,6 +114,14 @@ test "one input that can't be used stops the whole tally" with scenarios {
   })
 }
 
+test "a table can't use the ungraded pile's name" with scenarios {
+  with_tool(() => {
+    write_file("mill.csv", small_table.replace("pulp", each("(no grade)", " (no grade)\t")))
+    expect run_command("{each("tally", "tree 1")} mon --mill mill.csv")
+      == refusal("mill.csv: grade: (no grade) is reserved for the ungraded pile, on line 4")
+  })
+}
+
 const hauler_header = "\u{feff}landing,grade,logs,volume_m3,loads,last_load_m3\r\n"
 
 test "each hauler's file has that hauler's piles only" with scenarios {

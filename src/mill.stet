@@ -10,6 +10,9 @@ type Limit = Int where it >= 0, "can't be negative"
 type GradeName = Text where not it.is_blank(), "can't be blank"
 pub type Hauler = Text where is_file_name(it), "has to be usable as a file's name"
 
+// The report and the lists of pickups call the ungraded pile this, so no row may.
+pub const no_grade = "(no grade)"
+
 const max_hauler_bytes = 251  // With ".csv", that's the 255 that a file's name may have.
 
 fn is_file_name(name: Str) -> Bool {
@@ -96,6 +99,7 @@ fn EarlierRows.add(edit self, row: Row) {
 }
 
 fn Row.mistake(self, earlier: EarlierRows) -> Text? {
+  if @grade == no_grade { return "grade: {no_grade} is reserved for the ungraded pile" }
   if @min_length_cm > @max_length_cm { return "min_length_cm is above max_length_cm" }
   if @min_top_mm > @max_top_mm { return "min_top_mm is above max_top_mm" }
   if earlier.grades.get(@grade) is some(grade) and grade != @as_grade() {

@@ -2,6 +2,7 @@
 import unicode
 import ./cuts { Fault }
 import ./harvest { TreeId }
+import ./mill { no_grade }
 import ./stems { Cut }
 import ./tally { LeftOut, Pile, PileId, Tally }
 import ./trunk { Volume }
@@ -51,8 +52,6 @@ fn pile_table(tally: Tally) -> Text {
   rows.push(["Total", "", "", "{total.logs}", cubic_meters(total.volume), "{total_loads}"])
   unicode.format_table(rows, [:left, :left, :left, :right, :right, :right, :right])
 }
-
-pub const no_grade = "(no grade)"
 
 fn left_out_table(left_out: [LeftOut]) -> Text {
   var rows: List<List<Text>> = [["Site", "Machine", "Tree", "Log", "Cut at cm", "Fault"]]

@@ -2,7 +2,7 @@
 // this way.
 import unicode
 import ./harvest { Stem }
-import ./mill { Mill }
+import ./mill { Mill, no_grade }
 import ./report
 import ./stems { Calibration, PerMille }
 import ./tally
@@ -48,7 +48,7 @@ fn log_table(stem: Stem, trunk: Trunk, mill: Mill) -> Text {
         "{size.length_cm}",
         "{size.top_mm}",
         report.cubic_meters(size.volume),
-        grade?.name else report.no_grade,
+        grade?.name else no_grade,
       ]
     }
 
