@@ -1,4 +1,5 @@
-// Small trees and files that several modules' tests share.
+// Small trees, files and pickups that several modules' tests share.
+import ./pickups { Pickup, PickupLiters, Pickups, PileName, Second, Waybill }
 import ./stems { Calibration, Cut, Cuts, MachineId, Name, PerMille, Reading, Scale, Site }
 import ./stems { StemFile, Time, Tree, TreeNumber }
 
@@ -32,3 +33,23 @@ pub const small_table = table_header + """
   saw,pine,490,500,180,300,Berg,0.25
   pulp,,300,500,50,600,Lund,40
   """
+
+pub const saw_pile = PileName { landing: "Bridge", grade: "saw" }
+
+pub fn pickup(at: Second, liters: PickupLiters) -> Pickup {
+  Pickup { at, pile: saw_pile, liters, is_emptying: false }
+}
+
+pub fn emptying(at: Second, liters: PickupLiters) -> Pickup {
+  Pickup { ..pickup(at, liters), is_emptying: true }
+}
+
+// Gives each pickup its own waybill.
+pub fn pickups_of(list: [Pickup]) -> Pickups {
+  var held = Pickups.new()
+  for at, made in list {
+    expect held.add(Waybill { hauler: "Berg", number: "{at}" }, made)
+  }
+
+  held
+}
