@@ -34,6 +34,7 @@ pub const small_table = table_header + """
   pulp,,300,500,50,600,Lund,40
   """
 
+pub const pickups_header = "hauler,waybill,time,landing,grade,volume_m3,emptied\n"
 pub const saw_pile = PileName { landing: "Bridge", grade: "saw" }
 
 pub fn pickup(at: Second, liters: PickupLiters) -> Pickup {

@@ -1,6 +1,7 @@
 // The mill's table: the lengths and diameters that make each grade, and who hauls it.
 import csv
 import unicode
+import ./empty_rows
 import ./stems { Species }
 import ./trunk { Dimensions }
 
@@ -45,7 +46,7 @@ pub type Mill { pub readonly rows: List<Row> }
 pub data BadTable { message: Text }
 
 pub fn parse(text: Str) -> Mill {
-  rows = read_rows(erase_empty_rows(text)) catch e {
+  rows = read_rows(empty_rows.erase(text)) catch e {
     match e {
       BadTable(mistake) => fail mistake
       csv.ParseError(reason) => fail BadTable { message: "{reason}" }
@@ -55,24 +56,6 @@ pub fn parse(text: Str) -> Mill {
 
   if rows.is_empty() { fail BadTable { message: "the table has no rows" } }
   Mill { rows }
-}
-
-// Turns each empty row after the header into blank lines, which `read_rows` skips but still counts.
-// It couldn't skip the row itself, since its reader stops at one with too few or too many cells.
-fn erase_empty_rows(text: Str) -> Text {
-  var lines = text.split('\n').list(), reader = csv.reader(text, ','), is_header = true
-
-  // If this can't read a row, it leaves the rest for `read_rows`, which reports the first mistake.
-  while reader.next() catch _ { false } {
-    if not is_header and reader.row.all(cell => cell.is_blank()) {
-      line_breaks = reader.row.sum(cell => cell.count("\n"))
-      for line in reader.line..=reader.line + line_breaks { lines[line - 1] = "" }
-    }
-
-    is_header = false
-  }
-
-  lines.join("\n")
 }
 
 fn read_rows(text: Str) -> List<Row> {
