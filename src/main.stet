@@ -6,6 +6,7 @@ import unicode
 import ./harvest { Harvest, mentions_in }
 import ./haulers { HaulerFile }
 import ./mill { Mill }
+import ./pickups { Pickups }
 import ./report
 import ./sample
 import ./stem_file
@@ -91,7 +92,7 @@ fn run_tally(files: StemFiles, options: TallyOptions) -> u8 {
   // One tally is made, of the files and the table that were named, and it's what is printed and
   // saved.
   claim tally.count.calls.size <= 1
-  claim before tally.count(merged, table) {
+  claim before tally.count(merged, table, _) {
     (last read_harvest(names) returned read and names == files and identical(read, merged))
       and last read_mill(name) returned rows
       and name == options.mill
@@ -99,7 +100,7 @@ fn run_tally(files: StemFiles, options: TallyOptions) -> u8 {
   }
 
   claim before haulers.files(made, table) {
-    last tally.count(_, used) returned counts and used == table and identical(counts, made)
+    last tally.count(_, used, _) returned counts and used == table and identical(counts, made)
   }
 
   claim before save_hauler_files(path, saved, kept) {
@@ -136,7 +137,7 @@ fn run_tally(files: StemFiles, options: TallyOptions) -> u8 {
   }
 
   grades = read_mill(options.mill)
-  counted = tally.count(read_harvest(files), grades)
+  counted = tally.count(read_harvest(files), grades, Pickups.new())
   if options.out is some(folder) {
     inputs = files + [options.mill]
     save_hauler_files(folder.path(), haulers.files(counted, grades), inputs) catch io.Error(e) {

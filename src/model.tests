@@ -4,6 +4,7 @@ import random
 import ./drawn { Job, TableRow }
 import ./harvest { Harvest }
 import ./mill
+import ./pickups { Pickups }
 import ./report
 import ./stem_file
 import ./stems { Cut, Site, StemFile, Tree }
@@ -201,7 +202,7 @@ pub fn files_with_piles(folder: Str, disk: Map<Text, List<u8>>) -> List<Text> {
 fn tally_of(files: [StemFile], rows: [TableRow]) -> Tally {
   var merged = Harvest.new()
   for file in files { merged.add_file(stem_file.decode(stem_file.encode(file))) }
-  tally.count(merged, mill.parse(drawn.table_text(rows)))
+  tally.count(merged, mill.parse(drawn.table_text(rows)), Pickups.new())
 }
 
 test "the piles, the reported logs and the changed trees are the model's" (seed: Int) {

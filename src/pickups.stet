@@ -30,3 +30,8 @@ pub fn Pickups.add(edit self, waybill: Waybill, pickup: Pickup) -> Bool {
 }
 
 pub fn Pickups.last_emptied(self, pile: PileName) -> Second? { @emptyings.get(pile) }
+
+// Whether a tree or a pickup from this second still counts, given its pile's latest emptying.
+pub fn is_since(emptied: Second?, at: Second) -> Bool {
+  if emptied is some(second) { at > second } else { true }
+}

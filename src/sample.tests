@@ -1,5 +1,6 @@
 import ./harvest { Harvest }
 import ./mill
+import ./pickups { Pickups }
 import ./tally
 
 type FewTrees = Int where 10 <= it <= 60
@@ -15,7 +16,7 @@ test "any sample has repeats and both kinds of fault, and each tree is counted o
     merged.add_file(file)
   }
 
-  counted = tally.count(merged, mill.parse(table.utf8_lossy()))
+  counted = tally.count(merged, mill.parse(table.utf8_lossy()), Pickups.new())
   expect copies > tree_count
   expect merged.entries.size == tree_count
   expect counted.revised.is_empty()

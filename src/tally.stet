@@ -2,6 +2,7 @@
 import ./cuts { Fault }
 import ./harvest { Entry, Harvest, Stem, TreeId }
 import ./mill { Grade, Load, Mill }
+import ./pickups { Pickups, PileName, Second, is_since }
 import ./stems { Cut, Name, Scale, Tree }
 import ./trunk { Dimensions, Trunk, Volume, length_of, scale_of, taper, top_of, volume_of }
 
@@ -40,7 +41,17 @@ pub fn judge(stem: Stem, trunk: Trunk, at: Size, mill: Mill) -> Verdict {
 }
 
 pub data PileId { landing: Name, grade: Grade? }
-pub data Pile { logs: Int = 0, volume: Volume = 0 }
+
+pub fn PileId.name(self) -> PileName { PileName { landing: @landing, grade: @grade?.name } }
+
+// All that was cut for a pile, whether or not it has been hauled.
+pub data Pile {
+  logs: Int = 0,
+  volume: Volume = 0,
+  emptied: Second? = none,   // Its latest emptying.
+  volume_since: Volume = 0,  // What was measured after that, or all of it if there was none.
+}
+
 pub data LeftOut { tree: TreeId, site: Name, at: Size, cut: Cut, fault: Fault }
 
 pub data Tally {
@@ -145,7 +156,7 @@ spec fn sound_logs(stem: Stem, count: Int) -> Int {
     + if cuts.is_sound(stem.tree.cuts, count - 1, trunk_cm) { 1 } else { 0 }
 }
 
-pub fn count(harvest: Harvest, mill: Mill) -> Tally {
+pub fn count(harvest: Harvest, mill: Mill, pickups: Pickups) -> Tally {
   // The piles have as many logs as the harvest has sound ones, and all the others are reported.
   claim result.piled_logs()
     == harvest.entries.values().sum(entry => sound_logs(entry.stem, entry.stem.tree.cuts.size))
@@ -194,14 +205,15 @@ pub fn count(harvest: Harvest, mill: Mill) -> Tally {
       harvest.entries.get(log.tree) is some(done) and log.is_true_of(done.stem)
     }
 
-    tally.add(entry.stem, Trunk.new(entry.stem.tree, harvest.calibration_for(entry.stem)), mill)
+    trunk = Trunk.new(entry.stem.tree, harvest.calibration_for(entry.stem))
+    tally.add(entry.stem, trunk, mill, pickups)
     if entry.is_revised { tally.revised.push(id) }
   }
 
   tally
 }
 
-fn Tally.add(edit self, stem: Stem, trunk: Trunk, mill: Mill) {
+fn Tally.add(edit self, stem: Stem, trunk: Trunk, mill: Mill, pickups: Pickups) {
   proved require trunk.readings == stem.tree.readings
 
   claim @piled_logs() == (old self).piled_logs() + sound_logs(stem, stem.tree.cuts.size)
@@ -250,9 +262,12 @@ fn Tally.add(edit self, stem: Stem, trunk: Trunk, mill: Mill) {
       :left_out(fault) =>
         @left_out.push(LeftOut { tree: stem.id(), site: stem.site, at, cut, fault })
       :counted(dimensions, grade) => {
-        edit pile = @piles.get_or_insert(PileId { landing: stem.landing, grade }, Pile {})
+        id = PileId { landing: stem.landing, grade }
+        edit pile =
+          @piles.get_or_insert_by(id, () => Pile { emptied: pickups.last_emptied(id.name()) })
         pile.logs += 1
         pile.volume += dimensions.volume
+        if is_since(pile.emptied, stem.tree.measured) { pile.volume_since += dimensions.volume }
       }
     }
   }

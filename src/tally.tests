@@ -1,10 +1,11 @@
-import ./fixtures { calibration, cut, file_of, pole, small_table }
+import ./fixtures { calibration, cut, emptying, file_of, pickup, pickups_of, pole, small_table }
+import ./pickups { Pickup }
 import ./stems { StemFile }
 
-fn tally_of(files: [StemFile]) -> Tally {
+fn tally_of(files: [StemFile], list: [Pickup] = []) -> Tally {
   var merged = Harvest.new()
   for file in files { merged.add_file(file) }
-  count(merged, mill.parse(small_table))
+  count(merged, mill.parse(small_table), pickups_of(list))
 }
 
 fn Tally.summary(self) -> List<Text> {
@@ -40,6 +41,13 @@ test "a length calibration doesn't move a cut on or off the trunk" {
   trees = [pole(1, 10, [cut(600, 1000)]), pole(2, 10, [cut(600, 1001)])]
   tally = tally_of([file_of(trees, [calibration(0, 1000, length: each(900, 1100))])])
   expect tally.left_out.map(log => log.tree.number) == [2]
+}
+
+test "an emptying spares the trees measured after its second, and other piles" {
+  trees = [21, 19, 20].map(second => pole(u32(second), u32(second), [cut(0, 400), cut(400, 700)]))
+  tally = tally_of([file_of(trees)], [emptying(20, 0), emptying(5, 0), pickup(30, 0)])
+  expect tally.summary() == ["Bridge saw 3 376992", "Bridge pulp 3 282744"]
+  expect tally.piles.map((_, pile) => pile.volume_since) == [125_664, 282_744]
 }
 
 test "a pile needs another load only when the last one is full" {
