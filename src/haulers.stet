@@ -3,29 +3,30 @@
 import csv
 import ./mill { Hauler, Mill }
 import ./report
-import ./tally { Pile, PileId, Tally }
+import ./stock { Stock, Waiting }
+import ./tally { PileId }
 
 const byte_order_mark = "\u{feff}"  // Without it, Excel doesn't read a file as UTF-8.
 const header = "landing,grade,logs,volume_m3,loads,last_load_m3"
 pub const max_header_bytes = byte_order_mark.size + header.size + "\r\n".size
 
-pub data HaulerFile { hauler: Hauler, piles: List<(PileId, Pile)> }
+pub data HaulerFile { hauler: Hauler, piles: List<(PileId, Waiting)> }
 
 pub spec fn hauls(hauler: Str, id: PileId) -> Bool { id.grade is some(g) and g.hauler == hauler }
 
-// The file has each of its hauler's piles once, as it is in the tally, and nothing else.
-pub spec fn HaulerFile.is_right_for(self, tally: Tally) -> Bool {
+// The file has each of its hauler's piles once, as it is in the stock, and nothing else.
+pub spec fn HaulerFile.is_right_for(self, stock: Stock) -> Bool {
   (every listed in @piles {
-    hauls(@hauler, listed.0) and tally.piles.get(listed.0) == listed.1
+    hauls(@hauler, listed.0) and stock.piles.get(listed.0) == listed.1
   })
-    and every id, pile in tally.piles {
+    and every id, pile in stock.piles {
       if hauls(@hauler, id) { @piles.count_of((id, pile)) == 1 }
     }
 }
 
 // A hauler with no piles gets a file too, so that it replaces the one from an earlier run.
-pub fn files(tally: Tally, mill: Mill) -> List<HaulerFile> {
-  claim every file in result { file.is_right_for(tally) }
+pub fn files(stock: Stock, mill: Mill) -> List<HaulerFile> {
+  claim every file in result { file.is_right_for(stock) }
   claim every file in result {
     any row in mill.rows { row.hauler == file.hauler }
   }
@@ -37,18 +38,18 @@ pub fn files(tally: Tally, mill: Mill) -> List<HaulerFile> {
   claim result.all_distinct(file => file.hauler)
 
   // No pile that has a grade is left waiting with no hauler told of it.
-  claim if tally.follows(mill) {
-    every id, pile in tally.piles {
+  claim if stock.follows(mill) {
+    every id, pile in stock.piles {
       id.grade is none or any file in result { file.piles.has((id, pile)) }
     }
   }
 
-  piles = report.sorted_piles(tally)
+  piles = report.sorted_piles(stock)
   Set.of(mill.rows.map(row => row.hauler))
     .map(hauler => HaulerFile { hauler, piles: piles_for(hauler, piles) })
 }
 
-fn piles_for(hauler: Str, piles: [(PileId, Pile)]) -> List<(PileId, Pile)> {
+fn piles_for(hauler: Str, piles: [(PileId, Waiting)]) -> List<(PileId, Waiting)> {
   claim every pile in piles {
     result.has(pile) == (pile.0.grade is some(g) and g.hauler == hauler)
   }
@@ -74,7 +75,8 @@ pub fn HaulerFile.contents(self) -> Text {
     grade = id.grade else panic("only a graded pile has a hauler")
     loads = pile.loads(grade.load)
     (volume, last) = (report.cubic_meters(pile.volume), report.cubic_meters(loads.last))
-    writer.write_row([id.landing, grade.name, "{pile.logs}", volume, "{loads.count}", last])
+    logs = pile.logs.map(count => "{count}") else ""
+    writer.write_row([id.landing, grade.name, logs, volume, "{loads.count}", last])
   }
 
   byte_order_mark + writer.take_text()

@@ -11,6 +11,7 @@ import ./report
 import ./sample
 import ./stem_file
 import ./stems { Calibration, MachineId, TreeNumber }
+import ./stock { Stock }
 import ./tally
 import ./tree_view
 
@@ -99,8 +100,17 @@ fn run_tally(files: StemFiles, options: TallyOptions) -> u8 {
       and rows == table
   }
 
+  claim Stock.new.calls.size <= 1
+  claim before Stock.new(made, taken) {
+    last tally.count(_, _, used) returned counts
+      and identical(counts, made)
+      and identical(used, taken)
+  }
+
   claim before haulers.files(made, table) {
-    last tally.count(_, used, _) returned counts and used == table and identical(counts, made)
+    (last Stock.new returned left and identical(left, made))
+      and last tally.count(_, used, _) returned _
+      and used == table
   }
 
   claim before save_hauler_files(path, saved, kept) {
@@ -114,7 +124,9 @@ fn run_tally(files: StemFiles, options: TallyOptions) -> u8 {
   claim never uses files except [files.read, save_hauler_files]
 
   claim before print(text) {
-    last tally.count returned counts and text == report.text(counts)
+    last tally.count returned counts
+      and last Stock.new returned left
+      and text == report.text(counts, left)
   }
 
   claim if succeeds {
@@ -137,15 +149,17 @@ fn run_tally(files: StemFiles, options: TallyOptions) -> u8 {
   }
 
   grades = read_mill(options.mill)
-  counted = tally.count(read_harvest(files), grades, Pickups.new())
+  picked_up = Pickups.new()
+  counted = tally.count(read_harvest(files), grades, picked_up)
+  waiting = Stock.new(counted, picked_up)
   if options.out is some(folder) {
     inputs = files + [options.mill]
-    save_hauler_files(folder.path(), haulers.files(counted, grades), inputs) catch io.Error(e) {
+    save_hauler_files(folder.path(), haulers.files(waiting, grades), inputs) catch io.Error(e) {
       fail Failure.write_failed(e.unquoted())
     }
   }
 
-  print(report.text(counted))
+  print(report.text(counted, waiting))
   if counted.left_out.is_empty() and counted.revised.is_empty() { 0 } else { needs_attention_code }
 }
 

@@ -8,6 +8,7 @@ import ./pickups { Pickups }
 import ./report
 import ./stem_file
 import ./stems { Cut, Site, StemFile, Tree }
+import ./stock { Stock }
 import ./tally { Tally }
 
 // A pile's key is its landing and its grade's name, and its value is its logs' volumes.
@@ -219,6 +220,8 @@ test "the piles, the reported logs and the changed trees are the model's" (seed:
   }
 }
 
+fn report_of(counted: Tally) -> Text { report.text(counted, Stock.new(counted, Pickups.new())) }
+
 // The order of the files can only matter if a machine saved two of them in the same second.
 fn has_tie(files: [StemFile]) -> Bool {
   Set.of(files.map(file => (file.machine, file.saved))).size < files.size
@@ -231,7 +234,7 @@ test "reordering and repeating files changes nothing, unless files tie" (seed: I
   (before, after) = (tally_of(files, rows), tally_of(mixed, rows))
 
   expect after.revised.sorted() == before.revised.sorted()
-  if not has_tie(files) { expect report.text(after) == report.text(before) }
+  if not has_tie(files) { expect report_of(after) == report_of(before) }
 }
 
 // Without this, a change to the draws could leave the comparison with little to compare.

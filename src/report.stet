@@ -4,11 +4,12 @@ import ./cuts { Fault }
 import ./harvest { TreeId }
 import ./mill { no_grade }
 import ./stems { Cut }
-import ./tally { LeftOut, Pile, PileId, Tally }
-import ./trunk { Volume }
+import ./stock { Stock, Waiting }
+import ./tally { LeftOut, PileId, Tally }
+import ./trunk { Volume, nearest_liters }
 
-pub fn text(tally: Tally) -> Text {
-  var sections: List<Text> = [pile_table(tally)]
+pub fn text(tally: Tally, stock: Stock) -> Text {
+  var sections: List<Text> = [pile_table(stock)]
   if not tally.left_out.is_empty() { sections.push(left_out_table(tally.left_out)) }
   if not tally.revised.is_empty() { sections.push(revised_table(tally.revised)) }
   sections.join("\n")
@@ -16,29 +17,29 @@ pub fn text(tally: Tally) -> Text {
 
 // Shows a volume in cubic meters, to the nearest liter.
 pub fn cubic_meters(volume: Volume) -> Text {
-  liters = (volume + 500) / 1000
+  liters = nearest_liters(volume)
   "{liters / 1000}.{(liters % 1000).zero_pad(3)}"
 }
 
 // Orders the piles by landing and then by grade, with a landing's ungraded pile last.
-pub fn sorted_piles(tally: Tally) -> List<(PileId, Pile)> {
-  claim every listed in result { tally.piles.get(listed.0) == listed.1 }
-  claim every id, pile in tally.piles { result.count_of((id, pile)) == 1 }
+pub fn sorted_piles(stock: Stock) -> List<(PileId, Waiting)> {
+  claim every listed in result { stock.piles.get(listed.0) == listed.1 }
+  claim every id, pile in stock.piles { result.count_of((id, pile)) == 1 }
 
-  tally.piles
+  stock.piles
     .map((id, pile) => (id, pile))
     .sorted_by(((id, _)) => (id.landing, id.grade is none, id.grade?.name else ""))
 }
 
-fn pile_table(tally: Tally) -> Text {
+fn pile_table(stock: Stock) -> Text {
   var rows: List<List<Text>> = [
     ["Landing", "Grade", "Hauler", "Logs", "m³", "Loads", "Last load m³"],
   ]
-  var total = Pile {}, total_loads = 0
-  for (id, pile) in sorted_piles(tally) {
-    total.logs += pile.logs
+  var total = Waiting { logs: 0, volume: 0 }, total_loads = 0
+  for (id, pile) in sorted_piles(stock) {
+    total.logs = if total.logs is some(sum) and pile.logs is some(more) { sum + more } else { none }
     total.volume += pile.volume
-    (logs, volume) = ("{pile.logs}", cubic_meters(pile.volume))
+    (logs, volume) = (log_count(pile), cubic_meters(pile.volume))
     if id.grade is some(grade) {
       loads = pile.loads(grade.load)
       total_loads += loads.count
@@ -49,9 +50,11 @@ fn pile_table(tally: Tally) -> Text {
     }
   }
 
-  rows.push(["Total", "", "", "{total.logs}", cubic_meters(total.volume), "{total_loads}"])
+  rows.push(["Total", "", "", log_count(total), cubic_meters(total.volume), "{total_loads}"])
   unicode.format_table(rows, [:left, :left, :left, :right, :right, :right, :right])
 }
+
+fn log_count(pile: Waiting) -> Text { pile.logs.map(logs => "{logs}") else "-" }
 
 fn left_out_table(left_out: [LeftOut]) -> Text {
   var rows: List<List<Text>> = [["Site", "Machine", "Tree", "Log", "Cut at cm", "Fault"]]

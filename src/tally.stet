@@ -1,7 +1,7 @@
 // Sorts every log of a harvest into a pile, or into the list of those that are left out.
 import ./cuts { Fault }
 import ./harvest { Entry, Harvest, Stem, TreeId }
-import ./mill { Grade, Load, Mill }
+import ./mill { Grade, Mill }
 import ./pickups { Pickups, PileName, Second, is_since }
 import ./stems { Cut, Name, Scale, Tree }
 import ./trunk { Dimensions, Trunk, Volume, length_of, scale_of, taper, top_of, volume_of }
@@ -134,16 +134,18 @@ spec fn reports_due(id: TreeId, at: Int, harvest: Harvest) -> Int {
   if harvest.entries.get(id) is some(entry) { reports_for(entry.stem.tree, at) } else { 0 }
 }
 
-// No pile is empty, and each one's grade, hauler and load are those of a row of the table.
-pub spec fn Tally.follows(self, mill: Mill) -> Bool {
-  every id, pile in @piles {
-    pile.logs > 0
-      and if id.grade is some(grade) {
-        any row in mill.rows {
-          row.grade == grade.name and row.hauler == grade.hauler and row.load_m3 == grade.load
-        }
-      }
+// The pile's grade, hauler and load are those of a row of the table.
+pub spec fn PileId.follows(self, mill: Mill) -> Bool {
+  if @grade is some(grade) {
+    any row in mill.rows {
+      row.grade == grade.name and row.hauler == grade.hauler and row.load_m3 == grade.load
+    }
   }
+}
+
+// No pile is empty, and each one follows the table.
+pub spec fn Tally.follows(self, mill: Mill) -> Bool {
+  every id, pile in @piles { pile.logs > 0 and id.follows(mill) }
 }
 
 spec fn Tally.piled_logs(self) -> Int { @piles.values().sum(pile => pile.logs) }
@@ -271,22 +273,4 @@ fn Tally.add(edit self, stem: Stem, trunk: Trunk, mill: Mill, pickups: Pickups) 
       }
     }
   }
-}
-
-// All the loads but the last are full.
-pub data Loads { count: Int, last: Volume }
-
-pub fn Pile.loads(self, capacity: Load) -> Loads {
-  // Nothing is left behind, no truck is overloaded, and none goes empty.
-  claim if @volume == 0 {
-    result.count == 0 and result.last == 0
-  } else {
-    result.count >= 1
-      and (result.count - 1) * capacity.units + result.last == @volume
-      and 0 < result.last <= capacity.units
-  }
-
-  if @volume == 0 { return Loads { count: 0, last: 0 } }
-  earlier_loads = (@volume - 1) / capacity.units
-  Loads { count: earlier_loads + 1, last: @volume - earlier_loads * capacity.units }
 }

@@ -49,10 +49,3 @@ test "an emptying spares the trees measured after its second, and other piles" {
   expect tally.summary() == ["Bridge saw 3 376992", "Bridge pulp 3 282744"]
   expect tally.piles.map((_, pile) => pile.volume_since) == [125_664, 282_744]
 }
-
-test "a pile needs another load only when the last one is full" {
-  expect Pile { volume: 0 }.loads(40) == Loads { count: 0, last: 0 }
-  expect Pile { volume: 1 }.loads(40) == Loads { count: 1, last: 1 }
-  expect Pile { volume: 80_000_000 }.loads(40) == Loads { count: 2, last: 40_000_000 }
-  expect Pile { volume: 80_000_001 }.loads(40) == Loads { count: 3, last: 1 }
-}

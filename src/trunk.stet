@@ -4,6 +4,9 @@
 import ./stems { Calibration, Cut, Reading, Readings, Scale, Tree, step_cm }
 
 pub type Volume = Int where it >= 0  // Cubic centimeters.
+pub const liter = 1000
+
+pub fn nearest_liters(volume: Volume) -> Int { (volume + liter / 2) / liter }
 
 // The length and the diameter are rounded down, so that rounding never lifts a log to a grade's
 // minimum.
