@@ -6,6 +6,7 @@ import unicode
 import ./harvest { Harvest, mentions_in }
 import ./haulers { HaulerFile }
 import ./mill { Mill }
+import ./pickup_list
 import ./pickups { Pickups }
 import ./report
 import ./sample
@@ -24,8 +25,9 @@ type Command =
 type StemFiles = List<cli.File> where it.size > 0
 
 data TallyOptions {
-  mill: cli.File,  // the mill's table of grades, as CSV
-  out: cli.File?,  // write a file for each hauler in this folder
+  mill: cli.File,                // the mill's table of grades, as CSV
+  pickups: List<cli.File> = [],  // take the pickups in this CSV file off the piles
+  out: cli.File?,                // write a file for each hauler in this folder
 }
 
 data TreeOptions {
@@ -40,7 +42,11 @@ data SampleOptions {
 
 Command is cli.Cli
 SampleOptions is cli.Cli { out as "--out FOLDER" }
-TallyOptions is cli.Cli { mill as "--mill TABLE", out as "--out FOLDER" }
+
+TallyOptions is cli.Cli {
+  mill as "--mill TABLE", pickups as "--pickups FILE", out as "--out FOLDER"
+}
+
 TreeOptions is cli.Cli { mill as "--mill TABLE" }
 
 // Each case holds the message for the user.
@@ -61,6 +67,7 @@ spec fn has_good_input() -> Bool {
     and stem_file.decode never failed
     and Harvest.add_file never failed
     and read_mill never failed
+    and read_pickups never failed
 }
 
 fn main() -> u8 {
@@ -90,14 +97,18 @@ fn run(command: Command) -> u8 {
 }
 
 fn run_tally(files: StemFiles, options: TallyOptions) -> u8 {
-  // One tally is made, of the files and the table that were named, and it's what is printed and
-  // saved.
+  // One tally is made, of the files, the table and the pickups that were named, and it's what is
+  // printed and saved.
   claim tally.count.calls.size <= 1
   claim before tally.count(merged, table, _) {
     (last read_harvest(names) returned read and names == files and identical(read, merged))
       and last read_mill(name) returned rows
       and name == options.mill
       and rows == table
+  }
+
+  claim before tally.count(_, _, taken) {
+    last read_pickups(names) returned read and names == options.pickups and identical(read, taken)
   }
 
   claim Stock.new.calls.size <= 1
@@ -118,7 +129,7 @@ fn run_tally(files: StemFiles, options: TallyOptions) -> u8 {
       and path == out.path()
       and last haulers.files returned made
       and made == saved
-      and kept == files + [options.mill]
+      and kept == files + [options.mill] + options.pickups
   }
 
   claim never uses files except [files.read, save_hauler_files]
@@ -135,7 +146,15 @@ fn run_tally(files: StemFiles, options: TallyOptions) -> u8 {
 
   claim if succeeds {
     last tally.count returned counts
-      and result == if counts.left_out.is_empty() and counts.revised.is_empty() { 0 } else { 1 }
+      and last Stock.new returned left
+      and result
+        == if counts.left_out.is_empty()
+            and counts.revised.is_empty()
+            and left.account.values().all(row => row.problem is none) {
+              0
+            } else {
+              1
+            }
   }
 
   // A run that's refused has saved and printed nothing.
@@ -149,18 +168,20 @@ fn run_tally(files: StemFiles, options: TallyOptions) -> u8 {
   }
 
   grades = read_mill(options.mill)
-  picked_up = Pickups.new()
+  picked_up = read_pickups(options.pickups)
   counted = tally.count(read_harvest(files), grades, picked_up)
   waiting = Stock.new(counted, picked_up)
   if options.out is some(folder) {
-    inputs = files + [options.mill]
+    inputs = files + [options.mill] + options.pickups
     save_hauler_files(folder.path(), haulers.files(waiting, grades), inputs) catch io.Error(e) {
       fail Failure.write_failed(e.unquoted())
     }
   }
 
   print(report.text(counted, waiting))
-  if counted.left_out.is_empty() and counted.revised.is_empty() { 0 } else { needs_attention_code }
+  is_all_well =
+    counted.left_out.is_empty() and counted.revised.is_empty() and not waiting.has_problem()
+  if is_all_well { 0 } else { needs_attention_code }
 }
 
 // If several machines have a tree with this number, it shows them all.
@@ -219,6 +240,23 @@ fn read_mill(file: cli.File) -> Mill {
 
   text = io.read_text(file.path()) catch e { fail Failure.bad_input(e.unquoted()) }
   mill.parse(text) catch e { fail Failure.bad_input("{file.text()}: {e.message}") }
+}
+
+fn read_pickups(files: [cli.File]) -> Pickups {
+  var merged = Pickups.new()
+  for file in files {
+    bytes = io.read(file.path()) catch e { fail Failure.bad_input(e.unquoted()) }
+    rows = pickup_list.parse(bytes) catch e { fail Failure.bad_input("{file.text()}: {e.message}") }
+    for row in rows {
+      if not merged.add(row.waybill, row.pickup) {
+        waybill = "waybill {row.waybill.number} of {row.waybill.hauler}"
+        reason = "an earlier row gives {waybill} other values"
+        fail Failure.bad_input("{file.text()}: {reason}, on line {row.line}")
+      }
+    }
+  }
+
+  merged
 }
 
 fn read_harvest(files: StemFiles) -> Harvest {

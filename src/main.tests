@@ -2,7 +2,7 @@
 import csv
 import server/scenarios { CommandResult, check_concurrent, read_file, run_command, write_file }
 import ./drawn { Job }
-import ./fixtures { calibration, cut, file_of, pole, small_table }
+import ./fixtures { calibration, cut, file_of, pickups_header, pole, small_table }
 import ./model
 import ./stems { Reading, StemFile, Tree }
 
@@ -510,5 +510,206 @@ test "tree shows each machine's last copy of the tree, under its own calibration
       "Calibrated 1970-01-01T00:01:00.000Z, diameters × 1.100, lengths × 1.000",
       "1 0-500 500 220 0.190 saw",
     ]
+  })
+}
+
+const tally_sample = "tally demo/early.stem demo/late.stem --mill demo/mill.csv --out haulers"
+
+const sample_faults = """
+
+  Left out of the loads: 3 logs
+  Site         Machine  Tree  Log  Cut at cm  Fault
+  North Ridge       41   121    1      0-495  overlaps log 2
+  North Ridge       41   121    2    471-796  overlaps log 1
+  Long Marsh        41   599    5  1789-2350  runs beyond the measured trunk
+
+  """
+
+test "a pickup comes off its pile, in the report and the hauler's file" with scenarios {
+  with_tool(() => {
+    expect run_command("sample --out demo")
+      == CommandResult { stdout: "Wrote early.stem, late.stem, mill.csv\n" }
+    row = "berg,1041,2027-01-04T09:30:00Z,Bridge Road,pine saw,42,no\n"
+    write_file("one.csv", pickups_header + row)
+    tables = """
+      Landing      Grade          Hauler  Logs       m³  Loads  Last load m³
+      Bridge Road  birch pulp     lund     185   27.896      1        27.896
+      Bridge Road  pine saw       berg       -   53.766      2        11.766
+      Bridge Road  softwood pulp  lund     837   42.290      2         2.290
+      Bridge Road  spruce saw     berg     279   78.952      2        33.952
+      Bridge Road  (no grade)     -         18    2.792      -             -
+      Quarry Gate  birch pulp     lund     104   14.310      1        14.310
+      Quarry Gate  pine saw       berg     223   63.093      2        21.093
+      Quarry Gate  softwood pulp  lund     591   29.060      1        29.060
+      Quarry Gate  spruce saw     berg     168   45.898      2         0.898
+      Quarry Gate  (no grade)     -         25    4.450      -             -
+      Total                                  -  362.508     13
+
+      Picked up: 1 waybill
+      Landing      Grade     Cut m³  Hauled m³  Waiting m³  Gap m³  Problem
+      Bridge Road  pine saw  95.766     42.000      53.766   0.000  -
+
+      """
+    expect run_command("{tally_sample} --pickups one.csv{each("", " --pickups one.csv")}")
+      == CommandResult { exit_code: 1, stdout: tables + sample_faults }
+    expect read_file("haulers/berg.csv") is some(text)
+      and text.starts_with(hauler_header + "Bridge Road,pine saw,,53.766,2,11.766\r\n")
+  })
+}
+
+test "lists that overlap are merged, and piles that are cleared are left out" with scenarios {
+  with_tool(() => {
+    expect run_command("sample --out demo").exit_code == 0
+    morning = pickups_header + """
+      berg,1041,2027-01-04T09:30:00Z,Bridge Road,pine saw,42,no
+      berg,1042,2027-01-04T09:45:00Z,Bridge Road,pine saw,29.5,yes
+
+      """
+    resent = """
+      waybill,hauler,driver,landing,grade,time,emptied,volume_m3
+      1041,lund,A,Bridge Road,softwood pulp,2027-01-05T08:00:00Z,no,2.29
+      1043,berg,B,Bridge Road,pine saw,2027-01-04T12:00:00+01:00,,10
+      ,,,,,,,
+      1041,berg,B,Bridge Road,pine saw,2027-01-04T10:30:00+01:00,,42.0
+      1042,lund,A,Quarry Gate,birch pulp,2027-01-05T10:00:00Z,no,14.310
+      7,moe,C,Quarry Gate,spruce saw,2027-01-05T11:00:00.000Z,yes,46.2
+      8,moe,C,Quarry Gate,(no grade),2027-01-05T12:00:00Z,no,3
+
+      """
+    write_file("morning.csv", morning)
+    write_file("all.csv", resent)
+    tables = """
+      Landing      Grade          Hauler  Logs       m³  Loads  Last load m³
+      Bridge Road  birch pulp     lund     185   27.896      1        27.896
+      Bridge Road  pine saw       berg       -    9.245      1         9.245
+      Bridge Road  softwood pulp  lund       -   40.000      1        40.000
+      Bridge Road  spruce saw     berg     279   78.952      2        33.952
+      Bridge Road  (no grade)     -         18    2.792      -             -
+      Quarry Gate  pine saw       berg     223   63.093      2        21.093
+      Quarry Gate  softwood pulp  lund     591   29.060      1        29.060
+      Quarry Gate  (no grade)     -          -    1.450      -             -
+      Total                                  -  252.489      8
+
+      Picked up: 7 waybills
+      Landing      Grade          Cut m³  Hauled m³  Waiting m³  Gap m³  Problem
+      Bridge Road  pine saw       95.766     81.500       9.245   5.021  -
+      Bridge Road  softwood pulp  42.290      2.290      40.000   0.000  -
+      Quarry Gate  birch pulp     14.310     14.310       0.000   0.000  -
+      Quarry Gate  spruce saw     45.898     46.200       0.000  -0.302  -
+      Quarry Gate  (no grade)      4.450      3.000       1.450   0.000  -
+
+      """
+    expect run_command("{tally_sample} --pickups all.csv --pickups morning.csv")
+      == CommandResult { exit_code: 1, stdout: tables + sample_faults }
+    expect read_file("haulers/berg.csv")
+      == hauler_header
+        + "Bridge Road,pine saw,,9.245,1,9.245\r\n"
+        + "Bridge Road,spruce saw,279,78.952,2,33.952\r\n"
+        + "Quarry Gate,pine saw,223,63.093,2,21.093\r\n"
+  })
+}
+
+// Saves a.stem, which has a tree from 2027-01-04T06:00:00Z and one from the second on each side of
+// it, and a table in which berg hauls their logs.
+fn save_three_trees() {
+  trees =
+    [1, 2, 3].map(n => thin_pine(u32(n), u32(1_799_042_398 + n), [cut(0, 300), cut(300, 600)]))
+  save("a.stem", file_of(trees, machine: 7, saved: 1_799_042_415))
+  write_file("mill.csv", fixtures.table_header + "pole,,290,310,50,100,berg,0.01\n")
+}
+
+fn tally_three_trees(rows: Str, options: Str = "") -> CommandResult {
+  save_three_trees()
+  write_file("loads.csv", pickups_header + rows)
+  run_command("tally a.stem --mill mill.csv --pickups loads.csv {options}")
+}
+
+test "an emptying takes its own second's trees and pickups, and no later ones" with scenarios {
+  with_tool(() => {
+    rows = """
+      berg,1,2027-01-04T05:50:00Z,Bridge,pole,0,yes
+      berg,2,2027-01-04T08:00:00+02:00,Bridge,pole,0.02,yes
+      berg,3,2027-01-04T06:00:00Z,Bridge,pole,0.02,no
+      berg,4,2027-01-04T06:00:01Z,Bridge,pole,0.005,no
+
+      """
+    stdout = """
+      Landing  Grade  Hauler  Logs     m³  Loads  Last load m³
+      Bridge   pole   berg       -  0.012      2         0.002
+      Total                      -  0.012      2
+
+      Picked up: 4 waybills
+      Landing  Grade  Cut m³  Hauled m³  Waiting m³  Gap m³  Problem
+      Bridge   pole    0.051      0.045       0.012  -0.006  -
+
+      """
+    expect tally_three_trees(rows) == CommandResult { stdout }
+  })
+}
+
+test "a problem in the account gives exit code 1, with the haulers' files saved" with scenarios {
+  with_tool(() => {
+    rows = """
+      berg,1,2027-01-04T06:10:00Z,Bridge,pole,0.052,no
+      berg,2,2027-01-04T06:15:00Z,Brigde,pole,0.01,yes
+
+      """
+    stdout = """
+      Landing  Grade  Hauler  Logs     m³  Loads  Last load m³
+      Total                      0  0.000      0
+
+      Picked up: 2 waybills
+      Landing  Grade  Cut m³  Hauled m³  Waiting m³  Gap m³  Problem
+      Bridge   pole    0.051      0.052       0.000  -0.001  more hauled than cut
+      Brigde   pole    0.000      0.010       0.000  -0.010  no such pile
+
+      """
+    for options in ["", "--out o"] {
+      expect tally_three_trees(rows, options) == CommandResult { exit_code: 1, stdout }
+    }
+
+    expect read_file("o/berg.csv") == hauler_header
+  })
+}
+
+test "a list with only its header changes nothing" with scenarios {
+  with_tool(() => {
+    write_file("loads.csv", pickups_header)
+    expect run_command("tally mon --mill mill.csv --pickups loads.csv")
+      == CommandResult { stdout: piles }
+  })
+}
+
+test "a list that can't be used, or that contradicts another, stops the run" with scenarios {
+  with_tool(() => {
+    (out, row) = (each("", "--out o"), "berg,W-77,2027-01-04T06:10:00Z,Bridge,pole,0.01")
+    write_file("resent.csv", "{pickups_header}{row},yes\n")
+    expect tally_three_trees("{row},no\n", "--pickups resent.csv {out}")
+      == refusal("resent.csv: an earlier row gives waybill W-77 of berg other values, on line 2")
+
+    reason = "time: has to be RFC 3339, with Z or an offset such as +01:00"
+    expect tally_three_trees("berg,1,2027-01-04T09:30:00,Bridge,pole,0.01,no\n", out)
+      == refusal("loads.csv: {reason}, on line 2")
+    expect tally_three_trees("", "--pickups x {out}") == refusal("x: no such file or folder")
+    expect read_file("o/berg.csv") is none
+  })
+}
+
+test "a hauler's file never replaces a list of pickups" with scenarios {
+  with_tool(() => {
+    save_three_trees()
+    list = pickups_header + "berg,1,2027-01-04T06:10:00Z,Bridge,pole,0.01,no\n"
+    write_file("out/berg.csv", list)
+    expect run_command("tally a.stem --mill mill.csv --pickups out/berg.csv --out out")
+      == refusal("out/berg.csv: a hauler's file would overwrite this input")
+    expect read_file("out/berg.csv") == list
+  })
+}
+
+test "tree and sample take no pickups" with scenarios {
+  with_tool(() => {
+    write_file("loads.csv", pickups_header)
+    command = each("tree 1 mon --mill mill.csv", "sample --out s")
+    expect run_command("{command} --pickups loads.csv").exit_code == 2
   })
 }

@@ -3,32 +3,38 @@ import unicode
 import ./cuts { Fault }
 import ./harvest { TreeId }
 import ./mill { no_grade }
+import ./pickups { PileName }
 import ./stems { Cut }
-import ./stock { Stock, Waiting }
+import ./stock { Problem, Stock, Waiting }
 import ./tally { LeftOut, PileId, Tally }
 import ./trunk { Volume, nearest_liters }
 
 pub fn text(tally: Tally, stock: Stock) -> Text {
   var sections: List<Text> = [pile_table(stock)]
+  if stock.waybills > 0 { sections.push(account_table(stock)) }
   if not tally.left_out.is_empty() { sections.push(left_out_table(tally.left_out)) }
   if not tally.revised.is_empty() { sections.push(revised_table(tally.revised)) }
   sections.join("\n")
 }
 
 // Shows a volume in cubic meters, to the nearest liter.
-pub fn cubic_meters(volume: Volume) -> Text {
-  liters = nearest_liters(volume)
-  "{liters / 1000}.{(liters % 1000).zero_pad(3)}"
+pub fn cubic_meters(volume: Volume) -> Text { liters_as_cubic_meters(nearest_liters(volume)) }
+
+fn liters_as_cubic_meters(liters: Int) -> Text {
+  sign = if liters < 0 { "-" } else { "" }
+  "{sign}{liters.abs() / 1000}.{(liters.abs() % 1000).zero_pad(3)}"
 }
 
 // Orders the piles by landing and then by grade, with a landing's ungraded pile last.
+fn sort_key(name: PileName) -> (Text, Bool, Text) {
+  (name.landing, name.grade is none, name.grade else "")
+}
+
 pub fn sorted_piles(stock: Stock) -> List<(PileId, Waiting)> {
   claim every listed in result { stock.piles.get(listed.0) == listed.1 }
   claim every id, pile in stock.piles { result.count_of((id, pile)) == 1 }
 
-  stock.piles
-    .map((id, pile) => (id, pile))
-    .sorted_by(((id, _)) => (id.landing, id.grade is none, id.grade?.name else ""))
+  stock.piles.map((id, pile) => (id, pile)).sorted_by(((id, _)) => sort_key(id.name()))
 }
 
 fn pile_table(stock: Stock) -> Text {
@@ -55,6 +61,28 @@ fn pile_table(stock: Stock) -> Text {
 }
 
 fn log_count(pile: Waiting) -> Text { pile.logs.map(logs => "{logs}") else "-" }
+
+fn account_table(stock: Stock) -> Text {
+  var rows: List<List<Text>> = [
+    ["Landing", "Grade", "Cut m³", "Hauled m³", "Waiting m³", "Gap m³", "Problem"],
+  ]
+  for name in stock.account.keys().sorted_by(name => sort_key(name)) {
+    row = stock.account[name]
+    volumes = [row.cut, row.hauled, row.waiting, row.gap()].map(liters_as_cubic_meters)
+    problem = row.problem.map(describe_problem) else "-"
+    rows.push([name.landing, name.grade else no_grade] + volumes + [problem])
+  }
+
+  "Picked up: {stock.waybills.with_noun("waybill", "waybills")}\n"
+    + unicode.format_table(rows, [:left, :left, :right, :right, :right, :right])
+}
+
+fn describe_problem(problem: Problem) -> Text {
+  match problem {
+    :no_such_pile => "no such pile"
+    :more_hauled_than_cut => "more hauled than cut"
+  }
+}
 
 fn left_out_table(left_out: [LeftOut]) -> Text {
   var rows: List<List<Text>> = [["Site", "Machine", "Tree", "Log", "Cut at cm", "Fault"]]
