@@ -1,8 +1,8 @@
-// Draws stem files and a mill's table from a seed. The numbers that name things are few, so that
-// trees repeat, times tie and cuts overlap. Generated values of these types were too sparse for
-// that.
+// Draws stem files, a mill's table and pickups from a seed. The numbers that name things are few,
+// so that trees repeat, times tie and cuts overlap. Generated values of these types were too sparse
+// for that.
 import random { Rng }
-import ./fixtures { calibration, cut, table_header }
+import ./fixtures { calibration, cut, pickups_header, table_header }
 import ./stems { Calibration, Cut, PerMille, Reading, Site, Species, StemFile, Tree }
 
 pub data Job { files: List<StemFile>, rows: List<TableRow> }
@@ -130,9 +130,51 @@ pub fn table_text(rows: [TableRow]) -> Text {
   for row in rows {
     species = row.species.map(wanted => wanted.name) else ""
     limits = "{row.lengths.0},{row.lengths.1},{row.tops.0},{row.tops.1}"
-    load = "{row.load_liters / 1000}.{(row.load_liters % 1000).zero_pad(3)}"
-    text.add("{row.grade},{species},{limits},{row.hauler},{load}\n")
+    text.add("{row.grade},{species},{limits},{row.hauler},{cubic_meters(row.load_liters)}\n")
   }
 
   text
+}
+
+fn cubic_meters(liters: Int) -> Text { "{liters / 1000}.{(liters % 1000).zero_pad(3)}" }
+
+// One real pickup, which the lists may give many times.
+pub data Trip { pile: (Text, Text?), second: Int, liters: Int, is_last: Bool }
+
+// Takes each pile's logs' volumes, so that a trip can take just about all that's there.
+pub fn trips(seed: Int, piles: Map<(Text, Text?), List<Int>>) -> List<Trip> {
+  var rng = random.new(seed)
+  slips: List<(Text, Text?)> = [("Bridge ", "saw"), ("Bridge", "Saw"), ("Gate", none)]
+  List.filled_by(rng.between(0, 8), _ => {
+    pile = pick(edit rng, if piles.is_empty() or rng.below(12) == 0 { slips } else { piles.keys() })
+    whole = (piles.get(pile)?.sum() else 0) / 1000
+    liters = pick(edit rng, [0, 1, whole / 9, whole / 9, whole / 3, whole, whole + 1])
+    Trip { pile, second: rng.between(-1, 5), liters, is_last: rng.below(4) == 0 }
+  })
+}
+
+// Spreads the trips over some lists, in any order and with repeats that are spelled differently.
+pub fn lists(seed: Int, made: [Trip]) -> List<Text> {
+  var rng = random.new(seed), rows = List<Text>()
+  for at, trip in made {
+    waybill = "{["Berg", "berg", "Moe"][at % 3]},{at / 3}"
+    for _ in 0..rng.between(1, 3) { rows.push("{waybill},{spell(edit rng, trip)}\n") }
+  }
+
+  rng.shuffle(edit rows)
+  var texts = List.filled_by(rng.between(1, 3), _ => "{pickups_header}")
+  for row in rows {
+    texts[rng.below(texts.size)].add(row + pick(edit rng, ["", "", ",,\n"]))
+  }
+
+  texts
+}
+
+fn spell(edit rng: Rng, trip: Trip) -> Text {
+  (ahead, ending) = pick(edit rng, [(0, "Z"), (0, ".999Z"), (3600, "+01:00"), (-1800, "-00:30")])
+  time = "{Moment.from_seconds(trip.second + ahead)}".replace(".000Z", ending)
+  var volume = cubic_meters(trip.liters)
+  if rng.below(2) == 0 { volume = volume.without_trailing_zeros() }
+  emptied = pick(edit rng, if trip.is_last { ["yes", " yes "] } else { ["no", ""] })
+  "{time},{trip.pile.0},{trip.pile.1 else "(no grade)"},{volume},{emptied}"
 }

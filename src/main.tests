@@ -139,18 +139,38 @@ fn save_job(job: Job) -> Text {
   "tally {List.filled_by(job.files.size, at => "f{at}").join(" ")} --mill mill.csv --out o"
 }
 
+fn expect_as_modeled(command: Str, job: Job, expected: model.Expected) {
+  result = run_command(command)
+  expect result.stdout.lines().map(line => line.words().list().join(" "))
+    == expected.printed(job.rows)
+  expect (result.exit_code, result.stderr) == (expected.exit_code(), "")
+  for hauler in drawn.haulers {
+    expect read_file("o/{hauler}.csv") == expected.hauler_file(hauler, job.rows)
+  }
+}
+
 test "what's printed and each hauler's file are the model's" (seed: Int) with scenarios {
   with_tool(() => {
     job = drawn.job(seed)
-    expected = model.expected_of(job.files, job.rows)
-    result = run_command(save_job(job))
+    expect_as_modeled(save_job(job), job, model.expected_of(job.files, job.rows))
+  })
+}
 
-    expect result.stdout.lines().map(line => line.words().list().join(" "))
-      == expected.printed(job.rows)
-    expect (result.exit_code, result.stderr) == (expected.exit_code(), "")
-    for hauler in drawn.haulers {
-      expect read_file("o/{hauler}.csv") == expected.hauler_file(hauler, job.rows)
+test "pickups come off as in the model, however their lists are ordered or repeated" (
+  seed: Int,
+  trips_seed: Int,
+  lists_seed: Int,
+) with scenarios {
+  with_tool(() => {
+    job = drawn.job(seed)
+    expected = model.with_drawn_trips(job, trips_seed)
+    var command = save_job(job)
+    for at, list in drawn.lists(lists_seed, expected.trips) {
+      write_file("p{at}", list)
+      command.add(" --pickups p{at}")
     }
+
+    expect_as_modeled(command, job, expected)
   })
 }
 

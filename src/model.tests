@@ -1,7 +1,7 @@
 // A slow model of the tally, written from the spec's words. The tests here compare it with the path
 // from bytes to piles, and main.tests compares it with what's printed and saved.
 import random
-import ./drawn { Job, TableRow }
+import ./drawn { Job, TableRow, Trip }
 import ./harvest { Harvest }
 import ./mill
 import ./pickups { Pickups }
@@ -14,10 +14,13 @@ import ./tally { Tally }
 // A pile's key is its landing and its grade's name, and its value is its logs' volumes.
 pub data Expected {
   piles: Map<(Text, Text?), List<Int>> = Map(),
+  logs: List<Counted> = [],
   left_out: List<Reported> = [],
   revised: List<(u32, u32)> = [],
+  trips: List<Trip> = [],
 }
 
+pub data Counted { pile: (Text, Text?), second: Int, volume: Int }
 pub data Reported { machine: u32, tree: u32, at: Int, site: Text, cut: Cut, fault: Text }
 
 data Mention { machine: u32, site: Text, landing: Text, tree: Tree }
@@ -41,6 +44,11 @@ pub fn expected_of(files: [StemFile], rows: [TableRow]) -> Expected {
   }
 
   expected
+}
+
+pub fn with_drawn_trips(job: Job, seed: Int) -> Expected {
+  expected = expected_of(job.files, job.rows)
+  Expected { ..expected, trips: drawn.trips(seed, expected.piles) }
 }
 
 // Goes through the seconds before the tree was measured. The diameter's scale comes first.
@@ -73,7 +81,10 @@ fn Expected.add(edit self, mention: Mention, scales: (Int, Int), rows: [TableRow
         and row.tops.0 <= top <= row.tops.1
     )
 
-    @piles.get_or_insert((landing, row?.grade), []).push(volume_of(tree, cut, scales))
+    pile: (Text, Text?) = (landing, row?.grade)
+    volume = volume_of(tree, cut, scales)
+    @piles.get_or_insert(pile, []).push(volume)
+    @logs.push(Counted { pile, second: tree.measured, volume })
   }
 }
 
@@ -113,15 +124,61 @@ fn volume_of(tree: Tree, cut: Cut, scales: (Int, Int)) -> Int {
   Int((2 * numerator + denominator) / (2 * denominator))
 }
 
-data Line { landing: Text, logs: Int, volume: Int, haulage: Haulage? }
+// Like the model's other volumes, these are in cubic centimeters.
+data Account { cut: Int, hauled: Int, waiting: Int, problem: Text }
+
+// Replays a pile's seconds in order, clearing it at the end of each one in which it was emptied.
+fn Expected.account(self, pile: (Text, Text?)) -> Account? {
+  trips = @trips.filter(trip => trip.pile == pile)
+  if trips.is_empty() { return none }
+  logs = @logs.filter(log => log.pile == pile)
+  var added = 0, taken = 0
+  for second in Set.of(logs.map(log => log.second) + trips.map(trip => trip.second))
+      .keys()
+      .sorted() {
+    added += logs.filter(log => log.second == second).sum(log => log.volume)
+    taken += trips.filter(trip => trip.second == second).sum(trip => trip.liters * 1000)
+    if trips.any(trip => trip.second == second and trip.is_last) { (added, taken) = (0, 0) }
+  }
+
+  left = to_liter(added) - taken
+  Account {
+    cut: to_liter(logs.sum(log => log.volume)),
+    hauled: trips.sum(trip => trip.liters * 1000),
+    waiting: max(left, 0),
+    problem: if logs.is_empty() {
+      "no such pile"
+    } else if left < 0 {
+      "more hauled than cut"
+    } else {
+      "-"
+    },
+  }
+}
+
+fn to_liter(cubic_cm: Int) -> Int {
+  cubic_cm - cubic_cm % 1000 + if cubic_cm % 1000 < 500 { 0 } else { 1000 }
+}
+
+fn Expected.problems(self) -> List<Text> {
+  @trips.filter_map(trip => @account(trip.pile)?.problem).filter(problem => problem != "-")
+}
+
+fn in_order(piles: [(Text, Text?)]) -> List<(Text, Text?)> {
+  piles.sorted_by(((landing, grade)) => (landing, grade else "~"))
+}
+
+data Line { landing: Text, logs: Int?, volume: Int, haulage: Haulage? }
 data Haulage { grade: Text, hauler: Text, loads: Int, last_load: Int }
 
 // Fills one truck after another from each pile.
 fn Expected.lines(self, rows: [TableRow]) -> List<Line> {
-  @piles.keys().sorted_by(((landing, grade)) => (landing, grade else "~")).map(key => {
-    volumes = @piles[key]
+  in_order(@piles.keys()).filter(key => @account(key)?.waiting != 0).map(key => {
+    account = @account(key)
+    volume = account?.waiting else @piles[key].sum()
+    logs: Int? = if account is none { @piles[key].size } else { none }
     haulage = rows.first_where(row => row.grade == key.1).map(row => {
-      var waiting = volumes.sum(), loads = 0, last_load = 0
+      var waiting = volume, loads = 0, last_load = 0
       while waiting > 0 {
         last_load = min(waiting, row.load_liters * 1000)
         waiting -= last_load
@@ -131,26 +188,43 @@ fn Expected.lines(self, rows: [TableRow]) -> List<Line> {
       Haulage { grade: row.grade, hauler: row.hauler, loads, last_load }
     })
 
-    Line { landing: key.0, logs: volumes.size, volume: volumes.sum(), haulage }
+    Line { landing: key.0, logs, volume, haulage }
   })
 }
 
 fn shown(cubic_cm: Int) -> Text { ((F64(cubic_cm) / 1000.0).round() / 1000.0).to_fixed(3) }
+
+fn shown_logs(lines: [Line]) -> Text? {
+  var total = 0
+  for line in lines { total += try line.logs }
+  "{total}"
+}
 
 // Returns the lines that `tally` prints, with one space between their words.
 pub fn Expected.printed(self, rows: [TableRow]) -> List<Text> {
   lines = @lines(rows)
   var out: List<Text> = ["Landing Grade Hauler Logs m³ Loads Last load m³"]
   for line in lines {
-    amounts = "{line.logs} {shown(line.volume)}"
+    amounts = "{shown_logs([line]) else "-"} {shown(line.volume)}"
     out.push(match line.haulage {
       some(by) => "{line.landing} {by.grade} {by.hauler} {amounts} {by.loads} {shown(by.last_load)}"
       none => "{line.landing} (no grade) - {amounts} - -"
     })
   }
 
-  (logs, volume) = (lines.sum(line => line.logs), lines.sum(line => line.volume))
+  (logs, volume) = (shown_logs(lines) else "-", lines.sum(line => line.volume))
   out.push("Total {logs} {shown(volume)} {lines.sum(line => line.haulage?.loads else 0)}")
+
+  if not @trips.is_empty() {
+    count = @trips.size.with_noun("waybill", "waybills")
+    heading = "Landing Grade Cut m³ Hauled m³ Waiting m³ Gap m³ Problem"
+    out.append(["", "Picked up: {count}", heading])
+    for pile in in_order(Set.of(@trips.map(trip => trip.pile)).keys()) {
+      Account { cut, hauled, waiting, problem } = @account(pile) else panic("it has a trip")
+      amounts = [cut, hauled, waiting, cut - hauled - waiting].map(shown).join(" ")
+      out.push("{pile.0.trim()} {pile.1 else "(no grade)"} {amounts} {problem}")
+    }
+  }
 
   if not @left_out.is_empty() {
     count = @left_out.size.with_noun("log", "logs")
@@ -170,7 +244,7 @@ pub fn Expected.printed(self, rows: [TableRow]) -> List<Text> {
 }
 
 pub fn Expected.exit_code(self) -> Int {
-  if @left_out.size + @revised.size == 0 { 0 } else { 1 }
+  if @left_out.size + @revised.size + @problems().size == 0 { 0 } else { 1 }
 }
 
 // Returns none for a hauler who isn't in the table.
@@ -179,7 +253,7 @@ pub fn Expected.hauler_file(self, hauler: Str, rows: [TableRow]) -> Text? {
   var text: Text = "\u{feff}landing,grade,logs,volume_m3,loads,last_load_m3\r\n"
   for line in @lines(rows) {
     if line.haulage is some(by) and by.hauler == hauler {
-      amounts = "{line.logs},{shown(line.volume)},{by.loads},{shown(by.last_load)}"
+      amounts = "{shown_logs([line]) else ""},{shown(line.volume)},{by.loads},{shown(by.last_load)}"
       text.add("{line.landing},{by.grade},{amounts}\r\n")
     }
   }
@@ -250,6 +324,23 @@ test "the drawn jobs often have each thing that the rules are about" {
   expect untied.count(job => not expected_of(job.files, job.rows).revised.is_empty()) >= 20
   expect results.count(each => each.piles.count(((_, grade), _) => grade is not none) >= 3) >= 20
   expect results.count(each => each.piles.any((_, volumes) => volumes.size >= 3)) >= 20
+}
+
+test "the drawn trips often have each thing that the rules are about" {
+  results = List.filled_by(200, seed => with_drawn_trips(drawn.job(seed), seed + 200))
+  for problem in ["no such pile", "more hauled than cut"] {
+    expect results.count(each => each.problems().has(problem)) >= 20
+  }
+
+  // A pile is emptied just before one of its logs is measured, in the same second, or just after.
+  for delay in -1..=1 {
+    fits = results.filter(each => each.trips.any(trip => {
+      trip.is_last
+        and each.logs.any(log => log.pile == trip.pile and log.second + delay == trip.second)
+    }))
+
+    expect fits.size >= 20
+  }
 }
 
 test "the drawn folders often have no file with piles, one, or several" {
