@@ -28,12 +28,15 @@ write_stem() {
   { cat body; gzip -1 < body | tail -c 8 | head -c 4; } > in.stem
 }
 
-# Tallies in.stem with mill.csv, and expects the exit code $2 and a line that matches $3.
+# Tallies in.stem with mill.csv, and expects the exit code $2 and a line that matches $3. Any
+# later arguments are passed on.
 check() {
+  what=$1 expected_code=$2 line=$3
+  shift 3
   code=0
-  timeout 30 "$PROGRAM" tally in.stem --mill mill.csv > out || code=$?
-  if [ "$code" != "$2" ] || ! grep -q "$3" out; then
-    echo "$1: exit code $code (124 is a timeout), and expected $2 and a line like '$3'"
+  timeout 30 "$PROGRAM" tally in.stem --mill mill.csv "$@" > out || code=$?
+  if [ "$code" != "$expected_code" ] || ! grep -q "$line" out; then
+    echo "$what: exit code $code (124 is a timeout), and expected $expected_code and '$line'"
     status=1
   fi
 }
@@ -65,6 +68,14 @@ for order in 'i' 'n - 1 - i' '(i % 2 ? n - (i + 1) / 2 : i / 2)'; do
     sed 's/.*/g&,,0,10,&,&,H&,40/' >> mill.csv
   write_stem 'site("Bridge", 1, 0, 10)'
   check "rows of the table in the order $order" 0 '^Bridge  *g60  *H60 '
+
+  # Each landing is emptied in the second that its log is measured.
+  printf '%s\n' "$header" thin,,0,10,60,60,Berg,40 > mill.csv
+  write_stem 'for (i = 0; i < 200000; i++) site("L" i, i, 1, 10)'
+  echo hauler,waybill,time,landing,grade,volume_m3,emptied > pickups.csv
+  awk "BEGIN { n = 200000; for (i = 0; i < n; i++) print $order }" |
+    sed 's/.*/Berg,&,1970-01-01T00:00:01Z,L&,thin,1,yes/' >> pickups.csv
+  check "emptied piles in the order $order" 0 '^Total  *0  *0.000  *0$' --pickups pickups.csv
 done
 
 exit "$status"

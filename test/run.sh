@@ -32,6 +32,13 @@ expect_text demo/haulers/berg.csv 'Bridge Road,pine saw,345,95.766,3,11.766'
 expect_exit 0 "$PROGRAM" tree 121 demo/early.stem --mill demo/mill.csv
 expect_text out 'left out: overlaps log 2'
 
+printf '%s\n' hauler,waybill,time,landing,grade,volume_m3,emptied \
+  'berg,1041,2027-01-04T09:30:00Z,Bridge Road,pine saw,42,no' > pickups.csv
+expect_exit 1 "$PROGRAM" tally demo/early.stem demo/late.stem --mill demo/mill.csv \
+  --pickups pickups.csv --out demo/haulers
+expect_text out 'Bridge Road  pine saw  95.766     42.000      53.766   0.000  -'
+expect_text demo/haulers/berg.csv 'Bridge Road,pine saw,,53.766,2,11.766'
+
 tally_again() {
   expect_exit "$1" "$PROGRAM" tally demo/early.stem --mill demo/mill.csv --out demo/haulers
 }
