@@ -7,7 +7,7 @@ import ./harvest { Harvest, mentions_in }
 import ./haulers { HaulerFile }
 import ./mill { Mill }
 import ./pickup_list
-import ./pickups { Pickups }
+import ./pickups { Pickup, Pickups, Waybill }
 import ./report
 import ./sample
 import ./stem_file
@@ -242,12 +242,51 @@ fn read_mill(file: cli.File) -> Mill {
   mill.parse(text) catch e { fail Failure.bad_input("{file.text()}: {e.message}") }
 }
 
+spec fn lists(rows: [pickup_list.Row], waybill: Waybill, pickup: Pickup) -> Bool {
+  any row in rows { row.waybill == waybill and row.pickup == pickup }
+}
+
+spec fn was_listed(waybill: Waybill, pickup: Pickup) -> Bool {
+  any pickup_list.parse returned rows { lists(rows, waybill, pickup) }
+}
+
 fn read_pickups(files: [cli.File]) -> Pickups {
+  // Each file is read and parsed in turn.
+  claim before io.read(path, _) {
+    io.read.calls.size < files.size and path == files[io.read.calls.size].path()
+  }
+
+  claim before pickup_list.parse(bytes) {
+    last io.read returned read
+      and read == bytes
+      and io.read.calls.size == pickup_list.parse.calls.size + 1
+  }
+
+  claim if succeeds { pickup_list.parse.calls.size == files.size }
+  claim if succeeds { io.read never failed and pickup_list.parse never failed }
+
+  // What's held depends only on which rows there are, and not on their order or their repeats.
+  claim if succeeds {
+    every waybill: Waybill, pickup: Pickup {
+      (result.by_waybill.get(waybill) == pickup) == was_listed(waybill, pickup)
+    }
+  }
+
   var merged = Pickups.new()
   for file in files {
+    invariant every waybill: Waybill, pickup: Pickup {
+      (merged.by_waybill.get(waybill) == pickup) == was_listed(waybill, pickup)
+    }
+
     bytes = io.read(file.path()) catch e { fail Failure.bad_input(e.unquoted()) }
     rows = pickup_list.parse(bytes) catch e { fail Failure.bad_input("{file.text()}: {e.message}") }
-    for row in rows {
+    spec earlier = merged.by_waybill
+    for done, row in rows {
+      invariant every waybill: Waybill, pickup: Pickup {
+        (merged.by_waybill.get(waybill) == pickup)
+          == (earlier.get(waybill) == pickup or lists(rows[..done], waybill, pickup))
+      }
+
       if not merged.add(row.waybill, row.pickup) {
         waybill = "waybill {row.waybill.number} of {row.waybill.hauler}"
         reason = "an earlier row gives {waybill} other values"

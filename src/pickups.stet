@@ -14,11 +14,39 @@ pub type Pickups {
   pub readonly by_waybill: Map<Waybill, Pickup> = Map(),
   emptyings: Map<PileName, Second> = Map(),  // The latest of each pile.
 }
+  claim every pile, latest in @emptyings {
+    any _, pickup in @by_waybill { pickup.empties(pile) and pickup.at == latest }
+  }
 
-pub fn Pickups.new() -> Pickups { Pickups {} }
+  claim every _, pickup in @by_waybill {
+    if pickup.is_emptying {
+      @emptyings.get(pickup.pile) is some(latest) and pickup.at <= latest
+    }
+  }
+
+spec fn Pickup.empties(self, pile: PileName) -> Bool { @is_emptying and @pile == pile }
+
+// No pickup emptied the pile in this second or a later one.
+pub spec fn Pickups.spares(self, pile: PileName, at: Second) -> Bool {
+  every _, pickup in @by_waybill {
+    if pickup.empties(pile) { pickup.at < at }
+  }
+}
+
+pub fn Pickups.new() -> Pickups {
+  claim result.by_waybill.is_empty()
+
+  Pickups {}
+}
 
 // Returns false if the waybill is already held with other values.
 pub fn Pickups.add(edit self, waybill: Waybill, pickup: Pickup) -> Bool {
+  claim @by_waybill.get(waybill) == ((old @by_waybill).get(waybill) else pickup)
+  claim result == (@by_waybill.get(waybill) == pickup)
+  claim every other: Waybill {
+    other == waybill or @by_waybill.get(other) == (old @by_waybill).get(other)
+  }
+
   if @by_waybill.get(waybill) is some(held) { return held == pickup }
   @by_waybill[waybill] = pickup
   if pickup.is_emptying {
@@ -29,7 +57,11 @@ pub fn Pickups.add(edit self, waybill: Waybill, pickup: Pickup) -> Bool {
   true
 }
 
-pub fn Pickups.last_emptied(self, pile: PileName) -> Second? { @emptyings.get(pile) }
+pub fn Pickups.last_emptied(self, pile: PileName) -> Second? {
+  claim every at: Second { is_since(result, at) == @spares(pile, at) }
+
+  @emptyings.get(pile)
+}
 
 // Whether a tree or a pickup from this second still counts, given its pile's latest emptying.
 pub fn is_since(emptied: Second?, at: Second) -> Bool {
