@@ -42,6 +42,16 @@ pub data Grade { name: Text, hauler: Hauler, load: Load }
 pub fn Row.as_grade(self) -> Grade { Grade { name: @grade, hauler: @hauler, load: @load_m3 } }
 
 pub type Mill { pub readonly rows: List<Row> }
+  claim has_clear_names(@rows)
+
+// A grade's name stands for one grade, and never for the ungraded pile.
+spec fn has_clear_names(rows: [Row]) -> Bool {
+  every row in rows {
+    row.grade != no_grade and every other in rows {
+      if other.grade == row.grade { other.hauler == row.hauler and other.load_m3 == row.load_m3 }
+    }
+  }
+}
 
 pub data BadTable { message: Text }
 
@@ -59,8 +69,13 @@ pub fn parse(text: Str) -> Mill {
 }
 
 fn read_rows(text: Str) -> List<Row> {
+  claim if succeeds { has_clear_names(result) }
+
   var reader = csv.named_reader(text, ','), rows = List<Row>(), earlier = EarlierRows {}
   while reader.next() {
+    invariant has_clear_names(rows)
+    invariant every done in rows { earlier.grades.get(done.grade) == done.as_grade() }
+
     row = reader.decode<Row>(csv.RecordOptions { trim_cells: true })
     if row.mistake(earlier) is some(mistake) {
       fail BadTable { message: "{mistake}, on line {reader.line}" }

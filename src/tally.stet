@@ -42,7 +42,11 @@ pub fn judge(stem: Stem, trunk: Trunk, at: Size, mill: Mill) -> Verdict {
 
 pub data PileId { landing: Name, grade: Grade? }
 
-pub fn PileId.name(self) -> PileName { PileName { landing: @landing, grade: @grade?.name } }
+pub fn PileId.name(self) -> PileName {
+  claim result.landing == @landing and result.grade == @grade?.name
+
+  PileName { landing: @landing, grade: @grade?.name }
+}
 
 // All that was cut for a pile, whether or not it has been hauled.
 pub data Pile {
@@ -62,6 +66,21 @@ pub data Tally {
 
 spec fn Tally.logs_in(self, id: PileId) -> Int { @piles.get(id)?.logs else 0 }
 spec fn Tally.volume_in(self, id: PileId) -> Int { @piles.get(id)?.volume else 0 }
+spec fn Tally.volume_since_in(self, id: PileId) -> Int { @piles.get(id)?.volume_since else 0 }
+
+// Each pile has its latest emptying among these pickups.
+pub spec fn Tally.is_counted_with(self, pickups: Pickups) -> Bool {
+  every id, pile in @piles { pile.emptied == pickups.last_emptied(id.name()) }
+}
+
+// No pickup can name two piles.
+pub spec fn Tally.has_distinct_names(self) -> Bool {
+  every id, _ in @piles {
+    every other, _ in @piles {
+      if id.name() == other.name() { id == other }
+    }
+  }
+}
 
 spec fn is_sound(tree: Tree, at: Int) -> Bool {
   cuts.is_sound(tree.cuts, at, (tree.readings.size - 1) * 10)
@@ -111,6 +130,22 @@ spec fn volume_due(
     stem = entry.value.stem
     scale = scale_of(harvest.calibration_for(stem))
     volume_for(id, stem, scale, stem.tree.cuts.size, mill)
+  })
+}
+
+// The same for just the trees that were measured after all of the pile's emptyings.
+spec fn volume_spared(
+  id: PileId,
+  entries: [MapEntry<TreeId, Entry>],
+  harvest: Harvest,
+  mill: Mill,
+  pickups: Pickups,
+) -> Int {
+  entries.sum(entry => {
+    stem = entry.value.stem
+    scale = scale_of(harvest.calibration_for(stem))
+    is_spared = pickups.spares(id.name(), stem.tree.measured)
+    if is_spared { volume_for(id, stem, scale, stem.tree.cuts.size, mill) } else { 0 }
   })
 }
 
@@ -172,7 +207,14 @@ pub fn count(harvest: Harvest, mill: Mill, pickups: Pickups) -> Tally {
     result.volume_in(id) == volume_due(id, entries, harvest, mill)
   }
 
+  // An emptying removes the wood that was measured up to its second, and none that came later.
+  claim every id: PileId {
+    result.volume_since_in(id) == volume_spared(id, entries, harvest, mill, pickups)
+  }
+
+  claim result.is_counted_with(pickups)
   claim result.follows(mill)
+  claim result.has_distinct_names()
 
   // Each faulty log is reported once, with a fault that it has, and no other log is.
   claim every id: TreeId, at: Size {
@@ -197,6 +239,12 @@ pub fn count(harvest: Harvest, mill: Mill, pickups: Pickups) -> Tally {
         == volume_due(pile, entries, harvest, mill)
     }
 
+    invariant every pile: PileId {
+      tally.volume_since_in(pile) + volume_spared(pile, _rest.entry_list(), harvest, mill, pickups)
+        == volume_spared(pile, entries, harvest, mill, pickups)
+    }
+
+    invariant tally.is_counted_with(pickups)
     invariant tally.follows(mill)
     invariant every tree: TreeId, at: Size {
       tally.times_reported(tree, at)
@@ -217,6 +265,7 @@ pub fn count(harvest: Harvest, mill: Mill, pickups: Pickups) -> Tally {
 
 fn Tally.add(edit self, stem: Stem, trunk: Trunk, mill: Mill, pickups: Pickups) {
   proved require trunk.readings == stem.tree.readings
+  proved require @is_counted_with(pickups)
 
   claim @piled_logs() == (old self).piled_logs() + sound_logs(stem, stem.tree.cuts.size)
   claim @piled_logs() + @left_out.size
@@ -231,6 +280,16 @@ fn Tally.add(edit self, stem: Stem, trunk: Trunk, mill: Mill, pickups: Pickups) 
       == (old self).volume_in(id) + volume_for(id, stem, trunk.scale, stem.tree.cuts.size, mill)
   }
 
+  claim every id: PileId {
+    @volume_since_in(id) - (old self).volume_since_in(id)
+      == if pickups.spares(id.name(), stem.tree.measured) {
+        @volume_in(id) - (old self).volume_in(id)
+      } else {
+        0
+      }
+  }
+
+  claim @is_counted_with(pickups)
   claim if (old self).follows(mill) { @follows(mill) }
   claim every id: TreeId, at: Size {
     @times_reported(id, at)
@@ -258,6 +317,16 @@ fn Tally.add(edit self, stem: Stem, trunk: Trunk, mill: Mill, pickups: Pickups) 
 
     invariant every id: PileId {
       @volume_in(id) == (old self).volume_in(id) + volume_for(id, stem, trunk.scale, at, mill)
+    }
+
+    invariant @is_counted_with(pickups)
+    invariant every id: PileId {
+      @volume_since_in(id) - (old self).volume_since_in(id)
+        == if pickups.spares(id.name(), stem.tree.measured) {
+          @volume_in(id) - (old self).volume_in(id)
+        } else {
+          0
+        }
     }
 
     match judge(stem, trunk, at, mill) {
