@@ -1,6 +1,6 @@
 // Takes the pickups off a tally's piles, which leaves what's waiting, and accounts for them.
 import ./mill { Load, Mill }
-import ./pickups { Pickup, Pickups, PileName, is_since }
+import ./pickups { Pickup, Pickups, PileName, Second, is_since }
 import ./tally { Pile, PileId, Tally }
 import ./trunk { Volume, liter, nearest_liters }
 
@@ -22,8 +22,73 @@ pub spec fn Stock.follows(self, mill: Mill) -> Bool {
   every id, _ in @piles { id.follows(mill) }
 }
 
-// The tally has to have been counted with the same pickups.
+spec fn is_named(name: PileName, pickups: Pickups) -> Bool {
+  any _, pickup in pickups.by_waybill { pickup.pile == name }
+}
+
+spec fn hauled_from(name: PileName, pickups: Pickups) -> Int {
+  pickups.by_waybill.values().filter(pickup => pickup.pile == name).sum(pickup => pickup.liters)
+}
+
+// The same for just the pickups that were made after all of the pile's emptyings.
+spec fn hauled_lately(name: PileName, pickups: Pickups) -> Int {
+  pickups.by_waybill.values()
+    .filter(pickup => pickup.pile == name)
+    .sum(pickup => if pickups.spares(name, pickup.at) { pickup.liters } else { 0 })
+}
+
+spec fn is_waiting(shown: Waiting?, id: PileId, pile: Pile, pickups: Pickups) -> Bool {
+  left = liters_left(id, pile, pickups)
+  if not is_named(id.name(), pickups) {
+    shown is some(whole) and whole.logs == pile.logs and whole.volume == pile.volume
+  } else if left > 0 {
+    shown is some(rest) and rest.logs is none and rest.volume == left * 1000
+  } else {
+    shown is none
+  }
+}
+
+spec fn Balance.is_true_of(self, id: PileId, pile: Pile, pickups: Pickups) -> Bool {
+  left = liters_left(id, pile, pickups)
+  @cut == (pile.volume + 500) / 1000
+    and @waiting == max(left, 0)
+    and if left < 0 { @problem is some(:more_hauled_than_cut) } else { @problem is none }
+}
+
+spec fn Balance.has_no_pile(self) -> Bool {
+  @cut == 0 and @waiting == 0 and @problem is some(:no_such_pile)
+}
+
+// The sum for what's waiting, before it's stopped at zero.
+spec fn liters_left(id: PileId, pile: Pile, pickups: Pickups) -> Int {
+  (pile.volume_since + 500) / 1000 - hauled_lately(id.name(), pickups)
+}
+
 pub fn Stock.new(tally: Tally, pickups: Pickups) -> Stock {
+  proved require tally.is_counted_with(pickups), tally.has_distinct_names()
+  proved require every _, pile in tally.piles { pile.logs > 0 }
+
+  // A pile loses its own pickups and no others, and is left out just when they've cleared it.
+  claim every id, pile in tally.piles { is_waiting(result.piles.get(id), id, pile, pickups) }
+  claim every id, _ in result.piles { tally.piles.has(id) }
+
+  // Each pickup is in one row of the account, which agrees with its pile or says that there's none.
+  claim every name: PileName { result.account.has(name) == is_named(name, pickups) }
+  claim every name, row in result.account { row.hauled == hauled_from(name, pickups) }
+  claim every id, pile in tally.piles {
+    if result.account.get(id.name()) is some(row) { row.is_true_of(id, pile, pickups) }
+  }
+
+  claim every name, row in result.account {
+    row.has_no_pile() or any id, _ in tally.piles { id.name() == name }
+  }
+
+  // No wood vanishes: what was cut since the emptying is shown or hauled, but for half a liter.
+  claim every id, pile in tally.piles {
+    shown = result.piles.get(id)?.volume else 0
+    shown + hauled_lately(id.name(), pickups) * 1000 > pile.volume_since - 500
+  }
+
   claim every mill: Mill {
     if tally.follows(mill) { result.follows(mill) }
   }
@@ -32,11 +97,39 @@ pub fn Stock.new(tally: Tally, pickups: Pickups) -> Stock {
 
   // A name's row stays like this if no pile has that name.
   var account = Map<PileName, Balance>(), piles = Map<PileId, Waiting>()
-  for name, own in by_pile { account[name] = balance_of(Pile {}, own) }
+  for name, own in by_pile {
+    invariant every done: PileName {
+      account.has(done) == (by_pile.has(done) and not _rest.has(done))
+    }
+
+    invariant every done, row in account {
+      row.has_no_pile() and row.hauled == hauled_from(done, pickups)
+    }
+
+    account[name] = balance_of(Pile {}, own)
+  }
 
   for id, pile in tally.piles {
+    invariant every done, cut in tally.piles {
+      _rest.has(done) or is_waiting(piles.get(done), done, cut, pickups)
+    }
+
+    invariant every done, _ in piles { tally.piles.has(done) and not _rest.has(done) }
+    invariant every name: PileName { account.has(name) == by_pile.has(name) }
+    invariant every name, row in account { row.hauled == hauled_from(name, pickups) }
+    invariant every done, cut in tally.piles {
+      if not _rest.has(done) and account.get(done.name()) is some(row) {
+        row.is_true_of(done, cut, pickups)
+      }
+    }
+
+    invariant every name, row in account {
+      row.has_no_pile() or any done, _ in tally.piles { done.name() == name }
+    }
+
     if by_pile.get(id.name()) is some(own) {
       balance = balance_of(pile, own)
+      prove is_named(id.name(), pickups) and balance.is_true_of(id, pile, pickups)
       account[id.name()] = balance
       if balance.waiting > 0 {
         piles[id] = Waiting { logs: none, volume: balance.waiting * liter }
@@ -65,6 +158,18 @@ fn balance_of(pile: Pile, own: [Pickup]) -> Balance {
       none
     },
   }
+}
+
+// What's taken off a pile doesn't depend on the order in which the pickups were read.
+pub proof fn order_changes_nothing(a: Pickups, b: Pickups, name: PileName) {
+  require a.by_waybill == b.by_waybill
+
+  claim every at: Second { a.spares(name, at) == b.spares(name, at) }
+  claim is_named(name, a) == is_named(name, b)
+  claim hauled_from(name, a) == hauled_from(name, b)
+  claim hauled_lately(name, a) == hauled_lately(name, b)
+
+  permutation_of_equal_maps(a.by_waybill, b.by_waybill)
 }
 
 // All the loads but the last are full.

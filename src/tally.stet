@@ -54,7 +54,7 @@ pub data Pile {
   volume: Volume = 0,
   emptied: Second? = none,   // Its latest emptying.
   volume_since: Volume = 0,  // What was measured after that, or all of it if there was none.
-}
+} where volume_since <= volume
 
 pub data LeftOut { tree: TreeId, site: Name, at: Size, cut: Cut, fault: Fault }
 
