@@ -1,9 +1,9 @@
 # stemtally
 
 Reads a tree harvester's binary stem files, rebuilds each trunk, grades its logs against the mill's
-table, and prints the piles and truckloads at each landing. It can also write a small CSV file for
-each hauler. [FORMAT.md](FORMAT.md) describes the stem file, and [NOTES.md](NOTES.md) has the finer
-rules.
+table, and prints the piles and truckloads at each landing. It can take the haulers' pickups off the
+piles, and write a small CSV file for each hauler. [FORMAT.md](FORMAT.md) describes the stem file,
+and [NOTES.md](NOTES.md) has the finer rules.
 
 ## Running it
 
@@ -16,7 +16,7 @@ Build it with `stet build`, which writes tmp/main. Then:
 - `sample` makes up two stem files and a mill's table. It takes `--trees N`, from 10 to a million,
   and `--seed N`.
 - `tally` takes stem files in any order, from any machines. With `--out` it writes HAULER.csv for
-  each hauler in the table.
+  each hauler in the table. With `--pickups` it takes off what has been hauled, as [below](#pickups).
 - `tree` shows one tree's calibration, logs and shape, such as a tree that `tally` reported.
 
 The tally above prints:
@@ -43,10 +43,60 @@ The tally above prints:
 | Exit code | |
 |-|-|
 | 0 | All went well |
-| 1 | The tally is complete, but it lists a tree as repeated with changes, or logs that were left out, as in the sample |
+| 1 | The tally is complete, but it lists a tree as repeated with changes, a problem with pickups, or logs that were left out, as in the sample |
 | 2 | An argument or an input can't be used, or a hauler's file is left over. Nothing was written |
 | 3 | Some output couldn't be written |
 | 141 | What was reading the output stopped early, as `head` does |
+
+## Pickups
+
+Save a hauler's list as pickups.csv:
+
+    hauler,waybill,time,landing,grade,volume_m3,emptied
+    berg,1041,2027-01-04T09:30:00Z,Bridge Road,pine saw,42,no
+
+Then name it with `--pickups`, which may be repeated:
+
+    tmp/main tally demo/early.stem demo/late.stem --mill demo/mill.csv \
+      --pickups pickups.csv --out demo/haulers
+
+That pile now shows what's waiting, and an account follows the piles:
+
+    Landing      Grade          Hauler  Logs       m³  Loads  Last load m³
+    Bridge Road  birch pulp     lund     185   27.896      1        27.896
+    Bridge Road  pine saw       berg       -   53.766      2        11.766
+    ...
+    Total                                  -  362.508     13
+
+    Picked up: 1 waybill
+    Landing      Grade     Cut m³  Hauled m³  Waiting m³  Gap m³  Problem
+    Bridge Road  pine saw  95.766     42.000      53.766   0.000  -
+
+In berg.csv, its row is `Bridge Road,pine saw,,53.766,2,11.766`.
+
+**A list's** columns go by name, and its empty rows are skipped. It may have only its header. Spaces
+around a cell are dropped, except in `landing`. A cell that breaks these rules stops the run with 2:
+
+| Column | |
+|-|-|
+| `hauler`, `waybill` | Not blank, and compared by exact spelling. The hauler needn't be in the mill's table |
+| `landing`, `grade` | The same. `(no grade)` is the ungraded pile |
+| `time` | RFC 3339, with Z or an offset such as `+01:00`. A fraction of a second is dropped |
+| `volume_m3` | From 0 to 9999, with at most three decimals |
+| `emptied` | `yes` if the truck took the last log, and otherwise `no` or empty |
+
+Rows with the same hauler and waybill are one pickup, so a list can be sent again. If they differ in
+another value, the run stops with 2. 42 equals 42.0, and times go by the instant.
+
+**What's waiting** on a pile that has a pickup is the volume cut, to the nearest liter, less its
+pickups, and never below zero. If the pile has been emptied, only the trees measured and the pickups
+made after the second of its latest emptying count. Such a pile shows no number of logs, and if
+nothing is waiting, it's left out of the piles' table and the hauler's file.
+
+**The account** has a row for each landing and grade that a pickup names. Cut and Hauled take no
+notice of emptying, and Gap is Cut less Hauled less Waiting. The problem is "no such pile" if no
+counted log has that landing and grade, or else "more hauled than cut" if the sum for what's waiting
+went below zero. Either may be a typing slip that hides wood, so it gives exit code 1.
 
 ## Left-over files
 
@@ -75,7 +125,8 @@ semicolons in it.
 A log gets the grade of the first row that it fits. The limits are inclusive, and the top is the end
 farther from the butt. The species is pine, spruce, birch, aspen or other, or empty for any. `load_m3`
 is the solid wood in one truckload. A grade's rows have to agree on the hauler and the load. After
-the header, a row whose cells are all empty or only spaces is skipped, however many cells it has.
+the header, a row whose cells are all empty or only spaces is skipped, however many cells it has. No
+grade may be called `(no grade)`.
 
 ## What's proved, and what's tested
 
@@ -90,12 +141,14 @@ tally's piles and lists, and laying those out as text is only tested.
 | 2 | Every calibration in the files is taken in under its machine, and a file is refused for its calibrations exactly when one contradicts another. The tally measures each tree under the last one that its machine made before it. No later one, and no other machine's, affects that choice. | That `tree` shows the same calibration is only tested. |
 | 3 | A log is sound exactly when it has a length, ends on the measured trunk and overlaps no other log. So no centimeter of a counted log is off the trunk or in another log. Each other log is listed once, with a fault that it has. | Which fault is named, if it has several, is only tested. |
 | 4 | A log gets the grade of the first row that its species and its calibrated, rounded-down sizes fit, and has none only if no row fits. Rounding never gives a grade to a log that's too short or too thin for it. | The table is the one parsed from the file that was named, but the parsing is only tested. A log can be over a row's maximum by the fraction that's rounded off. |
-| 5 | The loads worked out for a pile add up to its volume, and none is empty or over the truck's size. | Whole logs may need more trucks than their volume does. That the report and the haulers' files show these loads, for that grade's truck, is only tested. |
-| 6 | There's one file for each hauler in the table. It's made from each of that hauler's piles once, and no others. With `--out`, a run that completes has saved every one of those files, from the same tally that it prints, and saves no other. No file is saved until the system has said that it isn't one of the inputs, and no file's name is over 255 bytes. | Turning a file's piles into CSV, joining its name to the folder's, and refusing names that a disk would confuse, are only tested. |
-| 7 | No bytes make the reader panic, and it accepts a file only if the checksum is right. Once a stem file or the table has been refused, no tally is printed and no hauler's file is saved. | That the reader follows FORMAT.md is only tested. A checksum can't notice every change. The table has none, so one that's cut short but still well formed is accepted. |
+| 5 | The loads worked out for a pile add up to the volume that's waiting, and none is empty or over the truck's size. | Whole logs may need more trucks than their volume does. That the report and the haulers' files show these loads, for that grade's truck, is only tested. |
+| 6 | There's one file for each hauler in the table. It's made from what's waiting on each of that hauler's piles that pickups haven't cleared, once, and from no others. With `--out`, a run that completes has saved every one of those files, from the same tally that it prints, and saves no other. No file is saved until the system has said that it isn't one of the inputs, which include the lists of pickups, and no file's name is over 255 bytes. | Turning a file's piles into CSV, joining its name to the folder's, and refusing names that a disk would confuse, are only tested. |
+| 7 | No bytes make the reader panic, and it accepts a file only if the checksum is right. Once a stem file, the table or a list of pickups has been refused, no tally is printed and no hauler's file is saved. | That the reader follows FORMAT.md is only tested. A checksum can't notice every change. The table has none, so one that's cut short but still well formed is accepted. |
 | 8 | No hauler's file is saved until the folder has been locked and listed, and each `.csv` name that the run wouldn't replace has been checked and cleared. A check that fails stops the run. | The check itself, which reads a file and tells whether it lists a hauler's piles, is only tested. So are the message, that other files don't stop a run, and that the lock is held to the end. Other programs can ignore the lock. |
 | 9 | A tally that exits with 2 has saved no file and printed no tally. | That each refusal gives 2 is only tested. |
-| 10 | A tally that completes exits with 0 exactly when it lists no log as left out and no tree as changed, and otherwise with 1. With 0, every copy of every tree that was read is the same as the one that's counted. | |
+| 10 | A tally that completes exits with 0 exactly when it lists no log as left out, no tree as changed and no problem in the account, and otherwise with 1. With 0, every copy of every tree that was read is the same as the one that's counted. | |
+| 11 | `tally` reads every list that it's given. If it goes on, it holds just the pickups in their rows, one for each hauler and waybill, so the rows' order and repeats don't change what's taken off. No pickup can name two piles. A pile with no pickup is left as it was cut. Any other is left with what's waiting, as defined above, from its own pickups alone. The account has a row for just the landings and grades that are named, with the right Cut, Hauled, Waiting and Problem. | It starts from the rows that the list's reader returns. That rows which agree are never refused is only tested, and so are the gap, the total, the number of waybills and the order of the rows. |
+| 12 | The volume that a pile's pickups are taken from is exactly that of its logs from trees measured after all of its emptyings. Only pickups made after all of them are taken off it. | Rounding can drop up to half a liter. The times are those that the harvester and the driver gave, and reading a list's times is only tested. |
 
 The writer of stem files, which `sample` uses, is also proved not to panic.
 
@@ -105,16 +158,18 @@ Only tested:
   is refused.
 - The report, the exit code and the haulers' files are compared with a slow model. It draws tapered
   and bumpy trunks, cuts at any centimeter, files with several sites, and mill tables. Other tests
-  shuffle, repeat and damage those files.
+  shuffle, repeat and damage those files, or add pickups in lists that are shuffled and repeated.
 - Drawn tallies are run into folders of drawn haulers' files and near misses, and the whole disk is
   compared with the model's. Examples cover links, unreadable files and a disk that ignores case.
 - Volumes are compared with textbook shapes, and with thin slices that use the real π.
-- Reading the table and skipping its empty rows, the command line, the error messages, and the `tree`
-  and `sample` commands.
+- Reading the table and the lists of pickups, and skipping their empty rows, the command line,
+  the error messages, and the `tree` and `sample` commands.
 - Two runs that write to one folder at once, and a crash or a failing disk during a save.
-- Very many calibrations, landings, trees or rows of the table are read quickly, in several orders.
+- Very many calibrations, landings, trees, pickups or rows of the table are read quickly, in several
+  orders.
 
 Checked as it runs: a total that overflowed would stop the program, and not wrap around.
 
 A million trees, in 245 MB of files, were tallied in about 2 seconds with 750 MB of memory. Each log
-is tried against the table's rows in turn, so a very long table slows that down.
+is tried against the table's rows in turn, so a very long table slows that down. A million pickups
+added about a second and 200 MB.
