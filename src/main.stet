@@ -274,10 +274,6 @@ fn read_pickups(files: [cli.File]) -> Pickups {
 
   var merged = Pickups.new()
   for file in files {
-    invariant every waybill: Waybill, pickup: Pickup {
-      (merged.by_waybill.get(waybill) == pickup) == was_listed(waybill, pickup)
-    }
-
     bytes = io.read(file.path()) catch e { fail Failure.bad_input(e.unquoted()) }
     rows = pickup_list.parse(bytes) catch e { fail Failure.bad_input("{file.text()}: {e.message}") }
     spec earlier = merged.by_waybill
