@@ -90,8 +90,8 @@ another value, the run stops with 2. 42 equals 42.0, and times go by the instant
 
 **What's waiting** on a pile that has a pickup is the volume cut, to the nearest liter, less its
 pickups, and never below zero. If the pile has been emptied, only the trees measured and the pickups
-made after the second of its latest emptying count. Such a pile shows no number of logs, and if
-nothing is waiting, it's left out of the piles' table and the hauler's file.
+made after the second of its latest emptying count. A pile with any pickup shows no number of logs,
+and if nothing is waiting, it's left out of the piles' table and the hauler's file.
 
 **The account** has a row for each landing and grade that a pickup names. Cut and Hauled take no
 notice of emptying, and Gap is Cut less Hauled less Waiting. The problem is "no such pile" if no
