@@ -1,28 +1,32 @@
 # Notes
 
 ## Open questions
-- **Should an emptying that's dated in the future be a problem?** One typed as 2072 for 2027 hides
-  all of its pile's wood, now and later. The ticket lists only two problems, so today that shows in
-  the account's gap, and not in the exit code. A harvester's clock that's behind can hide wood too.
+- **Should `--landing` narrow the haulers' files too?** The ticket says that the tally covers only
+  the landings named, but doesn't mention these files. A narrowed file would replace the full one,
+  and drop the hauler's piles at other landings, against rule 6. So with `--out` they stay whole. A
+  run can then exit with 0 though a pile in them has a left-out log or a problem that isn't shown.
 
 ## Rules that must always hold
 1. Each log is counted once, even when a later file repeats earlier trees.
 2. A calibration applies only to trees that its machine measured after it.
-3. A log that overlaps another, or runs beyond the measured trunk, is reported and is in no load.
+3. A log that overlaps another, or runs beyond the measured trunk, is in no load. It's reported,
+   unless `--landing` leaves its landing out.
 4. A log gets a grade only if it has the length and diameter that the mill asks for, in whole
    centimeters and millimeters.
 5. The loads shown for a pile clear exactly what's waiting, in the report and the haulers' files
    alike, and none of them is empty.
-6. A hauler's file has all of that hauler's piles that pickups haven't cleared, and nobody else's.
+6. A hauler's file has all of that hauler's piles that pickups haven't cleared, and nobody else's,
+   with or without `--landing`.
 7. A damaged stem file is refused. It never turns into a smaller tally.
 8. When a run with `--out` ends with 0 or 1, the only haulers' files in that folder that list piles
    are the ones that it wrote.
 9. A run that's refused leaves every file in the folder as it was.
-10. `tally` exits with 0 only if no log was left out, no tree was changed, and the account of
-    pickups has no problem.
+10. `tally` exits with 0 only if it lists no log as left out, no tree as changed, and no problem in
+    the account of pickups. It always lists every changed tree, and without `--landing` all the rest.
 11. Each pickup is taken off once, and only from its own pile, however the lists are ordered or
     repeated.
 12. Emptying a pile never removes wood that was measured later.
+13. A pile shows the same figures with `--landing` as without it.
 
 ## Other rules
 - A pile is one grade at one landing. The mill's table names its hauler and its truck's size.
@@ -64,6 +68,11 @@
 - A pickup's time may have `t` or a space for `T`, and `z` for `Z`, but an offset such as `+01` or
   `+0100` is refused. A leap second counts as the second before it.
 - If two rows of one waybill disagree, the message names the one that's read later.
+- Times are taken as given, and never compared with today's date.
+- For `--landing`, a tree is at the landing of the copy that's counted, even if it has no sound log.
+  A site with no trees puts no tree at its landing, and nor does a copy that a correction replaced.
+- Bad input is refused before the names after `--landing` are checked. Each name that has no tree is
+  then listed once, in the order given.
 - A hauler's file is made for a spreadsheet. It begins with a byte-order mark, and a `'` goes before
   a name that would be taken for a formula or changed as a number, such as `=Gate`, `3-4` or `007`.
 - A hauler with no piles gets a file with just the header.
