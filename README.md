@@ -98,6 +98,11 @@ notice of emptying, and Gap is Cut less Hauled less Waiting. The problem is "no 
 counted log has that landing and grade, or else "more hauled than cut" if the sum for what's waiting
 went below zero. Either may be a typing slip that hides wood, so it gives exit code 1.
 
+**Two limits:**
+- An emptying hides wood if its date is too late, or if cut wood hadn't yet reached the landing. Only
+  Gap shows that. Times are taken as given, and never compared with today's date.
+- The stem files and the lists of pickups have to cover the same period.
+
 ## Left-over files
 
 If a hauler leaves the table, the old file would still send trucks to piles that another hauler now
