@@ -11,7 +11,7 @@ import ./trunk { Volume, nearest_liters }
 
 pub fn text(tally: Tally, stock: Stock) -> Text {
   var sections: List<Text> = [pile_table(stock)]
-  if stock.waybills > 0 { sections.push(account_table(stock)) }
+  if not stock.account.is_empty() { sections.push(account_table(stock)) }
   if not tally.left_out.is_empty() { sections.push(left_out_table(tally.left_out)) }
   if not tally.revised.is_empty() { sections.push(revised_table(tally.revised)) }
   sections.join("\n")
@@ -73,7 +73,8 @@ fn account_table(stock: Stock) -> Text {
     rows.push([name.landing, name.grade else no_grade] + volumes + [problem])
   }
 
-  "Picked up: {stock.waybills.with_noun("waybill", "waybills")}\n"
+  waybills = stock.account.values().sum(row => Int(row.waybills))
+  "Picked up: {waybills.with_noun("waybill", "waybills")}\n"
     + unicode.format_table(rows, [:left, :left, :right, :right, :right, :right])
 }
 

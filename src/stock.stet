@@ -10,11 +10,11 @@ pub data Waiting { logs: Int?, volume: Volume }
 pub type Problem = no_such_pile | more_hauled_than_cut
 
 // One row of the account. Its volumes are in liters.
-pub data Balance { cut: Int, hauled: Int, waiting: Int, problem: Problem? }
+pub data Balance { waybills: Size, cut: Int, hauled: Int, waiting: Int, problem: Problem? }
 
 pub fn Balance.gap(self) -> Int { @cut - @hauled - @waiting }
 
-pub data Stock { piles: Map<PileId, Waiting>, account: Map<PileName, Balance>, waybills: Size }
+pub data Stock { piles: Map<PileId, Waiting>, account: Map<PileName, Balance> }
 
 pub fn Stock.has_problem(self) -> Bool { @account.any((_, row) => row.problem is not none) }
 
@@ -139,7 +139,7 @@ pub fn Stock.new(tally: Tally, pickups: Pickups) -> Stock {
     }
   }
 
-  Stock { piles, account, waybills: pickups.by_waybill.size }
+  Stock { piles, account }
 }
 
 fn balance_of(pile: Pile, own: [Pickup]) -> Balance {
@@ -147,6 +147,7 @@ fn balance_of(pile: Pile, own: [Pickup]) -> Balance {
     own.sum(pickup => if is_since(pile.emptied, pickup.at) { pickup.liters } else { 0 })
   left = nearest_liters(pile.volume_since) - hauled_since
   Balance {
+    waybills: own.size,
     cut: nearest_liters(pile.volume),
     hauled: own.sum(pickup => pickup.liters),
     waiting: max(left, 0),
