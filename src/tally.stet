@@ -56,12 +56,13 @@ pub data Pile {
   volume_since: Volume = 0,  // What was measured after that, or all of it if there was none.
 } where volume_since <= volume
 
-pub data LeftOut { tree: TreeId, site: Name, at: Size, cut: Cut, fault: Fault }
+pub data LeftOut { tree: TreeId, site: Name, landing: Name, at: Size, cut: Cut, fault: Fault }
 
 pub data Tally {
   piles: Map<PileId, Pile> = Map(),
   left_out: List<LeftOut> = [],
   revised: List<TreeId> = [],
+  landings: Set<Text> = Set(),  // Each one that has a tree, even if it has no pile.
 }
 
 spec fn Tally.logs_in(self, id: PileId) -> Int { @piles.get(id)?.logs else 0 }
@@ -257,6 +258,7 @@ pub fn count(harvest: Harvest, mill: Mill, pickups: Pickups) -> Tally {
 
     trunk = Trunk.new(entry.stem.tree, harvest.calibration_for(entry.stem))
     tally.add(entry.stem, trunk, mill, pickups)
+    tally.landings.add(entry.stem.landing)
     if entry.is_revised { tally.revised.push(id) }
   }
 
@@ -330,8 +332,14 @@ fn Tally.add(edit self, stem: Stem, trunk: Trunk, mill: Mill, pickups: Pickups) 
     }
 
     match judge(stem, trunk, at, mill) {
-      :left_out(fault) =>
-        @left_out.push(LeftOut { tree: stem.id(), site: stem.site, at, cut, fault })
+      :left_out(fault) => @left_out.push(LeftOut {
+        tree: stem.id(),
+        site: stem.site,
+        landing: stem.landing,
+        at,
+        cut,
+        fault,
+      })
       :counted(dimensions, grade) => {
         id = PileId { landing: stem.landing, grade }
         edit pile =

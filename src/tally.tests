@@ -49,3 +49,15 @@ test "an emptying spares the trees measured after its second, and other piles" {
   expect tally.summary() == ["Bridge saw 3 376992", "Bridge pulp 3 282744"]
   expect tally.piles.map((_, pile) => pile.volume_since) == [125_664, 282_744]
 }
+
+test "a landing has a tree if a counted copy is there, even one with no sound log" {
+  tally = tally_of([
+    file_of([pole(1, 10, [cut(0, 400)])], landing: "Old"),
+    file_of([pole(1, 10, [cut(700, 1001)])], saved: 2000, landing: "Gate"),
+    file_of([pole(2, 10, [])], landing: "Ford"),
+    file_of([], landing: "Idle"),
+  ])
+
+  expect tally.landings.keys() == ["Gate", "Ford"]
+  expect tally.left_out.map(log => log.landing) == ["Gate"]
+}
