@@ -5,6 +5,7 @@ import system
 import unicode
 import ./harvest { Harvest, mentions_in }
 import ./haulers { HaulerFile }
+import ./listing { Listing }
 import ./mill { Mill }
 import ./pickup_list
 import ./pickups { Pickup, Pickups, Waybill }
@@ -134,10 +135,15 @@ fn run_tally(files: StemFiles, options: TallyOptions) -> u8 {
 
   claim never uses files except [files.read, save_hauler_files]
 
-  claim before print(text) {
-    last tally.count returned counts
+  claim Listing.new.calls.size <= 1
+  claim before Listing.new(made, whole, _) {
+    (last tally.count returned counts and identical(counts, made))
       and last Stock.new returned left
-      and text == report.text(counts, left)
+      and identical(left, whole)
+  }
+
+  claim before print(text) {
+    last Listing.new returned shown and text == report.text(shown)
   }
 
   claim if succeeds {
@@ -178,10 +184,9 @@ fn run_tally(files: StemFiles, options: TallyOptions) -> u8 {
     }
   }
 
-  print(report.text(counted, waiting))
-  is_all_well =
-    counted.left_out.is_empty() and counted.revised.is_empty() and not waiting.has_problem()
-  if is_all_well { 0 } else { needs_attention_code }
+  listed = Listing.new(counted, waiting, [])
+  print(report.text(listed))
+  if listed.is_all_well() { 0 } else { needs_attention_code }
 }
 
 // If several machines have a tree with this number, it shows them all.

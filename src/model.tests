@@ -3,6 +3,7 @@
 import random
 import ./drawn { Job, TableRow, Trip }
 import ./harvest { Harvest }
+import ./listing { Listing }
 import ./mill
 import ./pickups { Pickups }
 import ./report
@@ -294,7 +295,9 @@ test "the piles, the reported logs and the changed trees are the model's" (seed:
   }
 }
 
-fn report_of(counted: Tally) -> Text { report.text(counted, Stock.new(counted, Pickups.new())) }
+fn report_of(counted: Tally) -> Text {
+  report.text(Listing.new(counted, Stock.new(counted, Pickups.new()), []))
+}
 
 // The order of the files can only matter if a machine saved two of them in the same second.
 fn has_tie(files: [StemFile]) -> Bool {

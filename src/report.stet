@@ -2,18 +2,20 @@
 import unicode
 import ./cuts { Fault }
 import ./harvest { TreeId }
+import ./listing { Listing }
 import ./mill { no_grade }
 import ./pickups { PileName }
 import ./stems { Cut }
 import ./stock { Problem, Stock, Waiting }
-import ./tally { LeftOut, PileId, Tally }
+import ./tally { LeftOut, PileId }
 import ./trunk { Volume, nearest_liters }
 
-pub fn text(tally: Tally, stock: Stock) -> Text {
+pub fn text(listing: Listing) -> Text {
+  Listing { stock, left_out, revised } = listing
   var sections: List<Text> = [pile_table(stock)]
   if not stock.account.is_empty() { sections.push(account_table(stock)) }
-  if not tally.left_out.is_empty() { sections.push(left_out_table(tally.left_out)) }
-  if not tally.revised.is_empty() { sections.push(revised_table(tally.revised)) }
+  if not left_out.is_empty() { sections.push(left_out_table(left_out)) }
+  if not revised.is_empty() { sections.push(revised_table(revised)) }
   sections.join("\n")
 }
 
