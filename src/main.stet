@@ -14,7 +14,7 @@ import ./sample
 import ./stem_file
 import ./stems { Calibration, MachineId, TreeNumber }
 import ./stock { Stock }
-import ./tally
+import ./tally { Tally }
 import ./tree_view
 
 // Works out the log piles and truckloads at each landing, from a harvester's stem files.
@@ -28,6 +28,7 @@ type StemFiles = List<cli.File> where it.size > 0
 data TallyOptions {
   mill: cli.File,                // the mill's table of grades, as CSV
   pickups: List<cli.File> = [],  // take the pickups in this CSV file off the piles
+  landings: List<Text> = [],     // report on only this landing, and any others named
   out: cli.File?,                // write a file for each hauler in this folder
 }
 
@@ -45,7 +46,10 @@ Command is cli.Cli
 SampleOptions is cli.Cli { out as "--out FOLDER" }
 
 TallyOptions is cli.Cli {
-  mill as "--mill TABLE", pickups as "--pickups FILE", out as "--out FOLDER"
+  mill as "--mill TABLE",
+  pickups as "--pickups FILE",
+  landings as "--landing NAME",
+  out as "--out FOLDER"
 }
 
 TreeOptions is cli.Cli { mill as "--mill TABLE" }
@@ -136,8 +140,9 @@ fn run_tally(files: StemFiles, options: TallyOptions) -> u8 {
   claim never uses files except [files.read, save_hauler_files]
 
   claim Listing.new.calls.size <= 1
-  claim before Listing.new(made, whole, _) {
-    (last tally.count returned counts and identical(counts, made))
+  claim before Listing.new(made, whole, names) {
+    names == options.landings
+      and (last tally.count returned counts and identical(counts, made))
       and last Stock.new returned left
       and identical(left, whole)
   }
@@ -151,6 +156,18 @@ fn run_tally(files: StemFiles, options: TallyOptions) -> u8 {
   }
 
   claim if succeeds {
+    last Listing.new returned shown
+      and result
+        == if shown.left_out.is_empty()
+            and shown.revised.is_empty()
+            and shown.stock.account.values().all(row => row.problem is none) {
+              0
+            } else {
+              1
+            }
+  }
+
+  claim if succeeds and options.landings.is_empty() {
     last tally.count returned counts
       and last Stock.new returned left
       and result
@@ -176,7 +193,11 @@ fn run_tally(files: StemFiles, options: TallyOptions) -> u8 {
   grades = read_mill(options.mill)
   picked_up = read_pickups(options.pickups)
   counted = tally.count(read_harvest(files), grades, picked_up)
+  refuse_unknown_landings(options.landings, counted)
   waiting = Stock.new(counted, picked_up)
+
+  // The haulers' files replace earlier ones, so they have every landing's piles, whichever are
+  // named.
   if options.out is some(folder) {
     inputs = files + [options.mill] + options.pickups
     save_hauler_files(folder.path(), haulers.files(waiting, grades), inputs) catch io.Error(e) {
@@ -184,9 +205,18 @@ fn run_tally(files: StemFiles, options: TallyOptions) -> u8 {
     }
   }
 
-  listed = Listing.new(counted, waiting, [])
+  listed = Listing.new(counted, waiting, options.landings)
   print(report.text(listed))
   if listed.is_all_well() { 0 } else { needs_attention_code }
+}
+
+fn refuse_unknown_landings(names: [Text], counted: Tally) {
+  unknown = Set.of(names).difference(counted.landings)
+  if not unknown.is_empty() {
+    // The quotes show a stray space.
+    quoted = unknown.map(name => "\"{name}\"").join(" or ")
+    fail Failure.bad_input("there's no tree at the landing {quoted} in these files")
+  }
 }
 
 // If several machines have a tree with this number, it shows them all.
