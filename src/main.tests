@@ -139,11 +139,23 @@ fn save_job(job: Job) -> Text {
   "tally {List.filled_by(job.files.size, at => "f{at}").join(" ")} --mill mill.csv --out o"
 }
 
-fn expect_as_modeled(command: Str, job: Job, expected: model.Expected) {
+// Saves the trips as drawn lists, and returns the options that name them.
+fn save_lists(seed: Int, trips: [drawn.Trip]) -> Text {
+  var options = ""
+  for at, list in drawn.lists(seed, trips) {
+    write_file("p{at}", list)
+    options.add(" --pickups p{at}")
+  }
+
+  options
+}
+
+fn expect_as_modeled(command: Str, job: Job, expected: model.Expected, landings: List<Text> = []) {
   result = run_command(command)
+  listed = if landings.is_empty() { expected } else { expected.only_at(landings) }
   expect result.stdout.lines().map(line => line.words().list().join(" "))
-    == expected.printed(job.rows)
-  expect (result.exit_code, result.stderr) == (expected.exit_code(), "")
+    == listed.printed(job.rows)
+  expect (result.exit_code, result.stderr) == (listed.exit_code(), "")
   for hauler in drawn.haulers {
     expect read_file("o/{hauler}.csv") == expected.hauler_file(hauler, job.rows)
   }
@@ -164,13 +176,31 @@ test "pickups come off as in the model, however their lists are ordered or repea
   with_tool(() => {
     job = drawn.job(seed)
     expected = model.with_drawn_trips(job, trips_seed)
-    var command = save_job(job)
-    for at, list in drawn.lists(lists_seed, expected.trips) {
-      write_file("p{at}", list)
-      command.add(" --pickups p{at}")
-    }
+    expect_as_modeled(save_job(job) + save_lists(lists_seed, expected.trips), job, expected)
+  })
+}
 
-    expect_as_modeled(command, job, expected)
+test "--landing narrows the report as in the model, and leaves the haulers' files whole" (
+  seed: Int,
+  trips_seed: Int,
+) with scenarios {
+  with_tool(() => {
+    job = drawn.job(seed)
+    expected = model.with_drawn_trips(job, trips_seed)
+    whole = save_job(job) + save_lists(seed, expected.trips)
+    choices: List<List<Text>> = [["Gate"], ["Bridge"], ["Gate", "Bridge", "Gate"]]
+    for landings in choices {
+      command = whole + landings.map(name => " --landing {name}").join("")
+      unknown = Set.of(landings).keys().filter(name => not expected.tree_landings.has(name))
+      if unknown.is_empty() {
+        expect_as_modeled(command, job, expected, landings)
+      } else {
+        before = files_on_disk()
+        expect run_command(command)
+          == no_tree_refusal(unknown.map(name => "\"{name}\"").join(" or "))
+        expect files_on_disk() == before
+      }
+    }
   })
 }
 

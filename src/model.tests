@@ -19,10 +19,20 @@ pub data Expected {
   left_out: List<Reported> = [],
   revised: List<(u32, u32)> = [],
   trips: List<Trip> = [],
+  tree_landings: List<Text> = [],  // One for each tree.
 }
 
 pub data Counted { pile: (Text, Text?), second: Int, volume: Int }
-pub data Reported { machine: u32, tree: u32, at: Int, site: Text, cut: Cut, fault: Text }
+
+pub data Reported {
+  machine: u32,
+  tree: u32,
+  at: Int,
+  site: Text,
+  landing: Text,
+  cut: Cut,
+  fault: Text,
+}
 
 data Mention { machine: u32, site: Text, landing: Text, tree: Tree }
 
@@ -52,6 +62,18 @@ pub fn with_drawn_trips(job: Job, seed: Int) -> Expected {
   Expected { ..expected, trips: drawn.trips(seed, expected.piles) }
 }
 
+// As if the other landings' logs had never been cut or hauled.
+pub fn Expected.only_at(self, named: [Text]) -> Expected {
+  others = @tree_landings.filter(landing => not named.has(landing))
+  Expected {
+    ..self,
+    piles: @piles.filter((pile, _) => not others.has(pile.0)),
+    logs: @logs.filter(log => not others.has(log.pile.0)),
+    left_out: @left_out.filter(log => not others.has(log.landing)),
+    trips: @trips.filter(trip => not others.has(trip.pile.0)),
+  }
+}
+
 // Goes through the seconds before the tree was measured. The diameter's scale comes first.
 fn scales_for(mention: Mention, files: [StemFile]) -> (Int, Int) {
   var scales = (1000, 1000)
@@ -68,9 +90,10 @@ fn scales_for(mention: Mention, files: [StemFile]) -> (Int, Int) {
 
 fn Expected.add(edit self, mention: Mention, scales: (Int, Int), rows: [TableRow]) {
   Mention { machine, site, landing, tree } = mention
+  @tree_landings.push(landing)
   for at, cut in tree.cuts {
     if fault_of(tree, at) is some(fault) {
-      @left_out.push(Reported { machine, tree: tree.number, at, site, cut, fault })
+      @left_out.push(Reported { machine, tree: tree.number, at, site, landing, cut, fault })
       continue
     }
 
@@ -230,7 +253,7 @@ pub fn Expected.printed(self, rows: [TableRow]) -> List<Text> {
   if not @left_out.is_empty() {
     count = @left_out.size.with_noun("log", "logs")
     out.append(["", "Left out of the loads: {count}", "Site Machine Tree Log Cut at cm Fault"])
-    for Reported { machine, tree, at, site, cut, fault } in @left_out {
+    for Reported { machine, tree, at, site, cut, fault, .. } in @left_out {
       out.push("{site} {machine} {tree} {at + 1} {cut.start}-{cut.end} {fault}")
     }
   }
@@ -344,6 +367,17 @@ test "the drawn trips often have each thing that the rules are about" {
 
     expect fits.size >= 20
   }
+}
+
+test "naming a drawn landing often hides a pile, a fault or a problem, and keeps a slip" {
+  pairs = List
+    .filled_by(200, seed => with_drawn_trips(drawn.job(seed), seed + 200))
+    .filter(whole => whole.tree_landings.has("Gate"))
+    .map(whole => (whole, whole.only_at(["Gate"])))
+  expect pairs.count(((whole, part)) => 0 < part.piles.size < whole.piles.size) >= 20
+  expect pairs.count(((whole, part)) => part.left_out.size < whole.left_out.size) >= 20
+  expect pairs.count(((whole, part)) => part.problems().size < whole.problems().size) >= 20
+  expect pairs.count(((_, part)) => part.trips.any(trip => trip.pile.0 != "Gate")) >= 10
 }
 
 test "the drawn folders often have no file with piles, one, or several" {
