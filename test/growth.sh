@@ -57,6 +57,8 @@ for order in 'i' 'n - 1 - i' '(i % 2 ? n - (i + 1) / 2 : i / 2)'; do
   write_stem "n = 200000
     for (i = 0; i < n; i++) { k = $order; calibration(k, 1500); site(\"L\" k, k, k + 1, 10) }"
   check "landings in the order $order" 0 '^Total  *200000 .* 200000$'
+  check "named landings in the order $order" 0 '^Total  *10000 .* 10000$' \
+    $(awk 'BEGIN { for (i = 0; i < 10000; i++) print "--landing L" i * 20 }')
 
   write_stem "n = 200000
     for (copy = 0; copy < 2; copy++) for (i = 0; i < n; i++) site(\"Bridge\", $order, copy, 11)"

@@ -39,6 +39,11 @@ expect_exit 1 "$PROGRAM" tally demo/early.stem demo/late.stem --mill demo/mill.c
 expect_text out 'Bridge Road  pine saw  95.766     42.000      53.766   0.000  -'
 expect_text demo/haulers/berg.csv 'Bridge Road,pine saw,,53.766,2,11.766'
 
+expect_exit 1 "$PROGRAM" tally demo/early.stem demo/late.stem --mill demo/mill.csv \
+  --landing "Quarry Gate"
+expect_text out 'Total                               1111  156.811      6'
+expect_text out 'Left out of the loads: 1 log'
+
 tally_again() {
   expect_exit "$1" "$PROGRAM" tally demo/early.stem --mill demo/mill.csv --out demo/haulers
 }
