@@ -180,6 +180,11 @@ fn run_tally(files: StemFiles, options: TallyOptions) -> u8 {
             }
   }
 
+  // It goes on only if each named landing has a tree.
+  claim before Stock.new(made, _) {
+    every name in options.landings { made.landings.has(name) }
+  }
+
   // A run that's refused has saved and printed nothing.
   claim if fails Failure.bad_input(_) { io.save never called and print never called }
 
@@ -211,6 +216,9 @@ fn run_tally(files: StemFiles, options: TallyOptions) -> u8 {
 }
 
 fn refuse_unknown_landings(names: [Text], counted: Tally) {
+  claim succeeds == every name in names { counted.landings.has(name) }
+  claim if fails { fails Failure.bad_input(_) }
+
   unknown = Set.of(names).difference(counted.landings)
   if not unknown.is_empty() {
     // The quotes show a stray space.

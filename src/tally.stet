@@ -154,6 +154,7 @@ spec fn volume_spared(
 spec fn LeftOut.is_true_of(self, stem: Stem) -> Bool {
   @tree == stem.id()
     and @site == stem.site
+    and @landing == stem.landing
     and stem.tree.cuts.get(@at) == @cut
     and cuts.has_fault(stem.tree.cuts, @at, (stem.tree.readings.size - 1) * 10, @fault)
 }
@@ -227,6 +228,9 @@ pub fn count(harvest: Harvest, mill: Mill, pickups: Pickups) -> Tally {
   }
 
   claim result.revised == entries.filter(entry => entry.value.is_revised).map(entry => entry.key)
+  claim every name: Text {
+    result.landings.has(name) == any _, entry in harvest.entries { entry.stem.landing == name }
+  }
 
   var tally = Tally {}
   for id, entry in harvest.entries {
@@ -254,6 +258,10 @@ pub fn count(harvest: Harvest, mill: Mill, pickups: Pickups) -> Tally {
 
     invariant every log in tally.left_out {
       harvest.entries.get(log.tree) is some(done) and log.is_true_of(done.stem)
+    }
+
+    invariant every name in tally.landings {
+      any _, done in harvest.entries { done.stem.landing == name }
     }
 
     trunk = Trunk.new(entry.stem.tree, harvest.calibration_for(entry.stem))
@@ -301,6 +309,7 @@ fn Tally.add(edit self, stem: Stem, trunk: Trunk, mill: Mill, pickups: Pickups) 
 
   claim every log in @left_out { (old @left_out).has(log) or log.is_true_of(stem) }
   claim @revised == old @revised
+  claim identical(@landings, old @landings)
 
   for at, cut in stem.tree.cuts {
     invariant if (old self).follows(mill) { @follows(mill) }
