@@ -165,33 +165,96 @@ grade may be called `(no grade)`.
 
 ## What's proved, and what's tested
 
-`stet prove` proves the following for every input. The numbers are those of the rules in NOTES.md.
-Except for freedom from panics, the proofs are about runs that finish. They cover the
-tally's piles and lists, and laying those out as text is only tested.
+`stet prove` proves the rules below for every input. The numbers are those of the rules in NOTES.md.
+All of them share three gaps, which are only tested:
 
-| Rule | Proved | Where the proof stops |
-|-|-|-|
-| 1 | `tally` reads every file that it's given. Each tree in them is held once, under its machine and number, as a copy that was saved last, and no other tree is. A tree is listed as changed exactly when its copies differ. The order of the files and their repeats change no tree, unless two different copies were saved in the same second. | It starts from the records that the reader returns. |
-| 1, 3 | Each pile has exactly the number and the volume of the sound logs of its landing and grade, and no pile is empty. A log's volume is that of its one-centimeter slices, calibrated and then rounded. | That the slices' formula gives real cubic meters is only tested. |
-| 2 | Every calibration in the files is taken in under its machine, and a file is refused for its calibrations exactly when one contradicts another. The tally measures each tree under the last one that its machine made before it. No later one, and no other machine's, affects that choice. | That `tree` shows the same calibration is only tested. |
-| 3 | A log is sound exactly when it has a length, ends on the measured trunk and overlaps no other log. So no centimeter of a counted log is off the trunk or in another log. Each other log is listed once, with a fault that it has, unless `--landing` leaves its landing out. | Which fault is named, if it has several, is only tested. |
-| 4 | A log gets the grade of the first row that its species and its calibrated, rounded-down sizes fit, and has none only if no row fits. Rounding never gives a grade to a log that's too short or too thin for it. | The table is the one parsed from the file that was named, but the parsing is only tested. A log can be over a row's maximum by the fraction that's rounded off. |
-| 5 | The loads worked out for a pile add up to the volume that's waiting, and none is empty or over the truck's size. | Whole logs may need more trucks than their volume does. That the report and the haulers' files show these loads, for that grade's truck, is only tested. |
-| 6 | There's one file for each hauler in the table. It's made from what's waiting on each of that hauler's piles that pickups haven't cleared, once, and from no others. With `--out`, a run that completes has saved every one of those files, from the tally that it prints, before `--landing` narrows that, and saves no other. No file is saved until the system has said that it isn't one of the inputs, which include the lists of pickups, and no file's name is over 255 bytes. | Turning a file's piles into CSV, joining its name to the folder's, and refusing names that a disk would confuse, are only tested. |
-| 7 | No bytes make the reader panic, and it accepts a file only if the checksum is right. Once a stem file, the table or a list of pickups has been refused, no tally is printed and no hauler's file is saved. | That the reader follows FORMAT.md is only tested. A checksum can't notice every change. The table has none, so one that's cut short but still well formed is accepted. |
-| 8 | No hauler's file is saved until the folder has been locked and listed, and each `.csv` name that the run wouldn't replace has been checked and cleared. A check that fails stops the run. | The check itself, which reads a file and tells whether it lists a hauler's piles, is only tested. So are the message, that other files don't stop a run, and that the lock is held to the end. Other programs can ignore the lock. |
-| 9 | A tally that exits with 2 has saved no file and printed no tally. | That each refusal gives 2 is only tested. |
-| 10 | A tally that completes exits with 0 exactly when it lists no log as left out, no tree as changed and no problem in the account, and otherwise with 1. Without `--landing`, it lists all of those. With 0, every copy of every tree that was read is the same as the one that's counted. | |
-| 11 | `tally` reads every list that it's given. If it goes on, it holds just the pickups in their rows, one for each hauler and waybill, so the rows' order and repeats don't change what's taken off. No pickup can name two piles. A pile with no pickup is left as it was cut. Any other is left with what's waiting, as defined above, from its own pickups alone. The whole account has a row for just the landings and grades that pickups name, with the right Cut, Hauled, Waiting and Problem. | It starts from the rows that the list's reader returns. That rows which agree are never refused is only tested, and so are the gap, the total, the number of waybills and the order of the rows. |
-| 12 | The volume that a pile's pickups are taken from is exactly that of its logs from trees measured after all of its emptyings. Only pickups made after all of them are taken off it. | Rounding can drop up to half a liter. The times are those that the harvester and the driver gave, and reading a list's times is only tested. |
-| 13 | With `--landing`, the report is made from just the named landings' piles and left-out logs, their rows of the account and those whose landing has no tree, and every changed tree. Each is exactly as in the whole tally. Without the option, nothing is dropped. A tally goes on only if each named landing has a tree, and the check of the names refuses no others. | The total, the number of waybills and the message for a name that has no tree are only tested. |
+- **Reading.** The proofs start from the trees, table rows, pickups and options once they've been
+  read. They don't show that a file or the command line is read correctly.
+- **Showing.** They end at the piles and lists that the report and the haulers' files are made from.
+  They don't cover the text, the order of the rows, or the figures worked out for it: the rounded
+  volumes, the loads shown, the total, Gap and the number of waybills. Nor do they cover what `tree`
+  shows.
+- **Finishing.** They don't show that good input always gives a tally.
 
-The writer of stem files, which `sample` uses, is also proved not to panic.
+**Each log is counted once (1).**
+- `tally` reads every stem file that it's given, and counts each tree in them once, from the copy that
+  was saved last. It lists a tree as changed exactly when its copies differ.
+- Reordering or repeating the files changes no tree, unless two different copies of it were saved in
+  the same second.
+- Before pickups, a pile has exactly the number and the volume of the sound logs of its landing and
+  grade. That the formula for a log's volume gives real cubic meters is only tested.
 
-Only tested:
-- The reader is compared with a plain one that's written from FORMAT.md, on drawn and altered records
-  under a right checksum. What's written reads back, and a file that's cut short or has a changed bit
-  is refused.
+**A calibration applies only to later trees (2).**
+- Each tree is measured under the last calibration that its own machine made before it, whichever of
+  the files that's in.
+- Two calibrations that contradict each other stop the run.
+
+**A faulty log is in no pile (3).**
+- A log is *sound*, and is counted, exactly when it has a length, ends on the measured trunk and
+  overlaps no other log.
+- Every other log is listed once, with a fault that it has, unless `--landing` leaves its landing out.
+  Which fault is named, if it has several, is only tested.
+
+**A log's grade follows the mill's table (4).**
+- A log gets the grade of the first row that fits its species and its calibrated sizes, and has no
+  grade only if no row fits.
+- Sizes are rounded down. So a log is never too short or too thin for its grade, but it can be over a
+  maximum by the fraction that's rounded off.
+
+**The loads clear what's waiting (5).**
+- The loads worked out for a volume add up to it, and none is empty or over the truck's size. That
+  each pile is shown with those loads, for its own grade's truck, is only tested.
+- Loads go by volume, so whole logs may need more trucks.
+
+**Each hauler gets just that hauler's piles (6).**
+- With `--out`, a tally that completes has saved one file for each hauler in the table, and no other.
+  It's made from each of that hauler's piles that pickups haven't cleared, once, and from no others.
+  `--landing` doesn't narrow it.
+- No file is saved until the system has said that it isn't one of the run's inputs.
+- No file's name is over 255 bytes. That the file goes under that name in the folder, and that names
+  which a disk would confuse are refused, are only tested.
+
+**A damaged stem file is refused (7).**
+- A stem file is accepted only if its checksum is right, though a checksum can't notice every change.
+  The table and the lists of pickups have none, so one that's cut short but well formed is accepted.
+- Decoding or encoding a stem file never panics. That isn't proved of the rest of the program.
+- Once any input has been refused, no tally is printed and no hauler's file is saved.
+
+**No hauler's file is left over (8).** Only part of this is proved.
+- No hauler's file is saved until every other `.csv` file in the folder has passed a check.
+  That the check recognizes a left-over file, and lets other files pass, is only tested.
+- That two runs into one folder take turns is only tested. Other programs can ignore the lock.
+
+**A refused run changes no file (9).**
+- A tally that exits with 2 has saved no file and printed no report. That each refusal gives 2 is
+  only tested.
+
+**The exit code goes by what's listed (10).**
+- A tally that completes exits with 1 if it lists a left-out log, a changed tree or a problem in the
+  account, and otherwise with 0. Without `--landing`, it lists all of those.
+
+**Each pickup is taken off once, from its own pile (11).**
+- `tally` reads every list that it's given, and takes one pickup for each hauler and waybill, however
+  the rows are ordered or repeated.
+- A pile with no pickup stays as it was cut. Any other is left with [what's waiting](#pickups) after
+  its own pickups alone.
+- Without `--landing`, the account has a row for just the landings and grades that pickups name, with
+  the right Cut, Hauled, Waiting and Problem.
+
+**An emptying never removes wood that was measured later (12).**
+- An emptied pile starts again from exactly the trees measured after its latest emptying, and only
+  later pickups are taken off those. Rounding can drop up to half a liter.
+- "Later" goes by the times that the harvester and the driver gave.
+
+**`--landing` changes no pile's figures (13).**
+- The report is made from just the named landings' piles, left-out logs and rows of the account, with
+  any row whose landing has no tree, and every changed tree. Each is exactly as in the whole tally.
+- A named landing that has no tree stops the run.
+
+How the rest is tested:
+- The reader of stem files is compared with a plain one that's written from FORMAT.md, on drawn and
+  altered records under a right checksum. What's written reads back, and a file that's cut short or
+  has a changed bit is refused.
 - The report, the exit code and the haulers' files are compared with a slow model. It draws tapered
   and bumpy trunks, cuts at any centimeter, files with several sites, and mill tables. Other tests
   shuffle, repeat and damage those files, or add pickups in lists that are shuffled and repeated,
