@@ -48,3 +48,72 @@ None of these breaks a rule, but each could hurt a user, and I saw each happen. 
    old files beside new ones. It always does fail if a hauler's file is a symbolic link.
 9. **A missing calibration isn't noticed.** If a file doesn't repeat the one in force, and the earlier
    file isn't given, sizes are taken as measured. A log of 0.423 m³ then showed as 0.350.
+
+## 2027-01-07, a second review, at e3f2d2a
+
+**Two small bugs were found.** Each refuses a good run, with a message. I saw no lost file, and no
+figure that breaks a rule.
+
+### Bugs
+Both start from `tmp/main sample --out demo`.
+
+1. **Good input is refused if it's reached through a link that leads out of the `--out` folder.** An
+   office that links to the harvester's share, and runs with `--out .`, would meet this.
+
+       mkdir office && cd office && ln -s ../demo stems
+       ../tmp/main tally stems/early.stem stems/late.stem --mill ../demo/mill.csv --out .
+
+   - *Right answer:* the sample's report, berg.csv and lund.csv, and exit code 1, as it gives with
+     `--out haulers`. The user named these files, they can be read, and nothing would replace them.
+     NOTES.md's rule on links that can't be read is only for a `.csv` link, and this isn't one.
+   - *What it did:* exit code 2, with no report and no files. It said "stems/early.stem: access is
+     denied", and advised editing package.stet. It does the same for a table or a list of pickups
+     under stems/, and for a link to one file, such as latest.stem.
+2. **`tally` fails if the `--out` folder is written with `/.` at its end.**
+
+       tmp/main tally demo/early.stem demo/late.stem --mill demo/mill.csv --out demo/haulers/.
+
+   - *Right answer:* the same as for `--out demo/haulers`, which is the same folder. `sample` takes
+     this spelling, and `tally` takes `.` and `demo/haulers/./`.
+   - *What it did:* exit code 3, with no report and no files, whether or not the folder was there. It
+     said "(an invalid path, …): the path or the operation is invalid", and named no path.
+
+### What I tried
+- `tree`, on 1,000 drawn sets of files against a separate model, with several machines and tied and
+  extreme calibrations. All 5,801 logs agreed. `sample` gave its three faulty logs for each of about
+  1,000 sizes and seeds.
+- 3,000 drawn layouts of one table and one list, with shuffled columns, mixed line endings, empty
+  rows, and notes of several lines that look like rows. The tally never changed.
+- Odd names for haulers, inputs, the `--out` folder and other files in it, including paths that aren't
+  UTF-8. Odd numbers in the table. Stem files that were joined or padded, which were refused.
+- 60 runs that were sent a kill or an interrupt at a random moment. Every hauler's file stayed whole,
+  and the next run cleared up. A stem file that was rewritten during 300 runs gave a whole tally or 2.
+- Corrections and calibrations that arrive after the wood was hauled. Each case gave exit code 1.
+- 100 exports that each repeat all earlier trees, 10,000 trees of 255 logs, a million empty rows,
+  16,384 columns, and 50,000 other files in the folder each took under a second. A million trees with
+  a table of 5,940 rows took 13 s.
+
+### For the owner to decide
+The nine above are still open, and these are new. I saw each happen. Figures for a named grade are
+the sample's, at Bridge Road.
+
+10. **A pickup that's dated too early leaves hauled wood waiting.** README.md warns only of a date
+    that's too late. Empty birch pulp with all 27.896 m³, but type 2026 for 2027, and the whole pile
+    is still shown, with one load. An ordinary pickup isn't taken off either, if it's dated before its
+    pile's emptying or in the same second: pine saw showed 50.676 m³ for 8.676. No problem is shown,
+    only a negative Gap.
+11. **`yes` silences "more hauled than cut".** A pickup of 42 m³ that's typed against birch pulp, which
+    has 27.896, is a problem with `no`. With `yes` it's none, and the pile is gone. Should a Gap that's
+    far below zero be a problem? That would catch this, 10 and 1.
+12. **A truck that loads from two piles can't be entered under its one waybill.** Rows for 11 m³ of
+    pine saw and 30 of spruce saw, with the same waybill, stop the whole tally with 2.
+13. **Ditto marks in a column that's ignored can swallow a pickup.** In a list typed by hand, three
+    rows ended with the notes `wet`, `"` and `"`. CSV reads the marks as quotes around the third row,
+    so only two waybills were taken off, with exit code 0.
+14. **A doubled column is refused even if it's one that's ignored,** such as two called `note`, in
+    the table or a list. NOTES.md can be read either way, and the message doesn't name the column.
+15. **No trunk's shape is questioned.** One diameter of 4000 mm in a 300 mm trunk made a log of
+    0.350 m³ count as 1.241. A pole of 100 mm whose last two diameters read 300 was graded as a sawlog.
+    Both gave exit code 0.
+16. **A landing that's named like a date with a month's name gets no `'`** in a hauler's file, as with
+    `MAR12` or `May 5`. A spreadsheet may then change it, though I had none to try.
