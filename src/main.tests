@@ -757,6 +757,19 @@ test "a hauler's file never replaces a list of pickups" with scenarios {
   })
 }
 
+test "a list of pickups that the run doesn't name isn't replaced either" with scenarios {
+  with_tool(() => {
+    expect run_command("sample --out demo").exit_code == 0
+    row = "berg,01041,2027-01-04T09:30:00Z,Bridge Road,pine saw,42,no\n"
+    write_file("haulers/berg.csv", pickups_header + row)
+    before = files_on_disk()
+    result = run_command(tally_sample)
+    expect read_file("haulers/berg.csv") == pickups_header + row
+    expect files_on_disk() == before
+    expect result == refusal("haulers/berg.csv: it isn't a hauler's file, so move or remove it")
+  })
+}
+
 test "tree and sample take no pickups" with scenarios {
   with_tool(() => {
     write_file("loads.csv", pickups_header)
