@@ -101,14 +101,26 @@ fn draw_rows(edit rng: Rng) -> List<TableRow> {
   })
 }
 
-// The names and contents of what's in a folder before a run: haulers' files, and files that only
-// just differ from those.
+// The names and contents of what's in a folder before a run: haulers' files, files that only just
+// differ from those, and other files and folders.
 pub fn folder(seed: Int) -> List<(Text, List<u8>)> {
   var rng = random.new(seed)
   header = "landing,grade,logs,volume_m3,loads,last_load_m3"
   names: List<Text> = ["Berg.csv", "Lund.csv", "berg.csv", "Moe.csv", "Åsa (copy).csv", ".csv"]
-  other_names: List<Text> = ["Moe.CSV", "Moe.csv.bak", "Moecsv", "old.csv/Moe.csv"]
-  other_starts = [concat([header, ",notes"]), concat([" ", header]), concat(["\n", header]), [0xff]]
+  other_names: List<Text> = [
+    "Moe.CSV", "Moe.csv.bak", "Moecsv", "old.csv/Moe.csv", "Bergman.csv/Moe.csv",
+  ]
+  other_starts = [
+    concat([header, ",notes"]),
+    concat([header, "\r"]),
+    concat([header.trim_suffix("3")]),
+    concat([header.replace(",", ";")]),
+    concat([" ", header]),
+    concat(["\n", header]),
+    concat([pickups_header]),
+    [0xff],
+    [],
+  ]
   later_lines = [concat(["Bridge,saw,2,0.251,2,0.001"]), concat([","]), [0xc5], [], concat([" \t"])]
 
   List.filled_by(rng.between(0, 5), _ => {
@@ -121,6 +133,7 @@ pub fn folder(seed: Int) -> List<(Text, List<u8>)> {
     }
 
     contents.extend(pick(edit rng, ["", "\n", "\r\n"]))
+    if rng.below(8) == 0 { contents.truncate(pick(edit rng, [0, 0, 1, 3])) }
     (name, contents)
   })
 }

@@ -250,9 +250,9 @@ test "a hauler with no piles isn't left with an old file" with scenarios {
   })
 }
 
-fn left_over_refusal(names: Str) -> CommandResult {
-  refusal("haulers' files are left over in the --out folder, so move or remove them: {names}")
-}
+const left_over_advice = "haulers' files are left over in the --out folder, so move or remove them"
+
+fn left_over_refusal(names: Str) -> CommandResult { refusal("{left_over_advice}: {names}") }
 
 fn files_on_disk() -> Map<Text, List<u8>> { scenarios.main_host().edit_disk(disk => disk.files) }
 
@@ -376,7 +376,7 @@ test "a hauler's file in another case is left over, unless the disk ignores case
   })
 }
 
-test "a run leaves no piles in the folder but its own, or else changes nothing" (
+test "a run replaces only haulers' files and leaves no piles but its own, or changes nothing" (
   seed: Int,
   later_seed: Int,
 ) with scenarios {
@@ -389,8 +389,13 @@ test "a run leaves no piles in the folder but its own, or else changes nothing" 
       result = run_command(command)
       after = files_on_disk()
 
+      var problems = Set.of(written).keys().filter_map(name => {
+        "o/{name}: {try model.obstacle_at("o/{name}", before)}, so move or remove it"
+      })
+
       left_over = model.files_with_piles("o", before).filter(name => not written.has(name))
-      if left_over.is_empty() {
+      if not left_over.is_empty() { problems.push("{left_over_advice}: {left_over.join(", ")}") }
+      if problems.is_empty() {
         expected = model.expected_of(job.files, job.rows)
         expect result.exit_code == expected.exit_code()
         var wanted = before
@@ -401,8 +406,8 @@ test "a run leaves no piles in the folder but its own, or else changes nothing" 
 
         expect after == wanted
       } else {
-        expect result == left_over_refusal(left_over.join(", "))
         expect after == before
+        expect result == refusal(problems.join("; "))
       }
     }
   })

@@ -285,17 +285,29 @@ pub fn Expected.hauler_file(self, hauler: Str, rows: [TableRow]) -> Text? {
   text
 }
 
+const hauler_columns = "landing,grade,logs,volume_m3,loads,last_load_m3"
+
 // Returns the names of the haulers' files directly in the folder that list piles, in order.
 pub fn files_with_piles(folder: Str, disk: Map<Text, List<u8>>) -> List<Text> {
   disk
     .filter_map((path, contents) => {
       name = try path.strip_prefix("{folder}/")
       lines = contents.utf8_lossy().trim_prefix("\u{feff}").lines().map(line => "{line}")
-      has_piles = lines.first() == "landing,grade,logs,volume_m3,loads,last_load_m3"
-        and lines[1..].any(line => not line.is_blank())
+      has_piles = lines.first() == hauler_columns and lines[1..].any(line => not line.is_blank())
       if has_piles and name.ends_with(".csv") and not name.contains("/") { "{name}" } else { none }
     })
     .sorted()
+}
+
+// Returns why a hauler's file can't be saved at this path, or none if it can.
+pub fn obstacle_at(path: Str, disk: Map<Text, List<u8>>) -> Text? {
+  if disk.any((other, _) => other.starts_with("{path}/")) { return "it isn't an ordinary file" }
+  contents = try disk.get(path)
+  text = contents.utf8_lossy()
+  (line, rest) = text.trim_prefix("\u{feff}").cut('\n')
+  first_line = if rest is none { line } else { line.trim_suffix("\r") }
+  if contents.is_empty() or first_line == hauler_columns { return none }
+  "it isn't a hauler's file"
 }
 
 fn tally_of(files: [StemFile], rows: [TableRow]) -> Tally {
@@ -380,11 +392,21 @@ test "naming a drawn landing often hides a pile, a fault or a problem, and keeps
   expect pairs.count(((_, part)) => part.trips.any(trip => trip.pile.0 != "Gate")) >= 10
 }
 
-test "the drawn folders often have no file with piles, one, or several" {
-  counts = List.filled_by(200, seed => {
-    disk = Map.of(drawn.folder(seed), ((name, contents)) => ("o/{name}", contents))
-    files_with_piles("o", disk).size
-  })
+fn drawn_disk(seed: Int) -> Map<Text, List<u8>> {
+  Map.of(drawn.folder(seed), ((name, contents)) => ("o/{name}", contents))
+}
 
+test "the drawn folders often have no file with piles, one, or several" {
+  counts = List.filled_by(200, seed => files_with_piles("o", drawn_disk(seed)).size)
   for wanted in [0, 1, 2] { expect counts.count(count => min(count, 2) == wanted) >= 20 }
+}
+
+test "a drawn folder often has each kind of thing under a hauler's name" {
+  disks = List.filled_by(1000, seed => drawn_disk(seed))
+  expect disks.count(disk => obstacle_at("o/Bergman.csv", disk) is not none) >= 20
+  expect disks.count(disk => obstacle_at("o/Berg.csv", disk) is not none) >= 20
+  replaced = disks
+    .filter(disk => obstacle_at("o/Berg.csv", disk) is none)
+    .filter_map(disk => disk.get("o/Berg.csv")?.size)
+  expect replaced.count(size => size == 0) >= 10 and replaced.count(size => size > 0) >= 20
 }
