@@ -27,6 +27,7 @@
     repeated.
 12. Emptying a pile never removes wood that was measured later.
 13. A pile shows the same figures with `--landing` as without it.
+14. `tally` never replaces a file that has anything in it, unless it begins with a hauler's header.
 
 ## Other rules
 - A pile is one grade at one landing. The mill's table names its hauler and its truck's size.
@@ -81,7 +82,12 @@
   again. A hauler's file never replaces an input.
 - In the search for left-over files, `.csv` has to be in lower case, and a line of only whitespace is
   blank. Names are listed in the order of their bytes. Pipes and devices are ignored.
-- A link in the `--out` folder is judged by what it leads to before the run, so a second name for a
-  hauler's file can be left over. A `.csv` link that leads nowhere, or out of the folder, can't be read.
+- A file under a hauler's name that can't be read is refused even if it's empty. One that has only a
+  byte-order mark isn't empty, and a carriage return alone doesn't end the header's line.
+- One message names all that's in the way of the haulers' files, in the table's order, and then what's
+  left over.
+- In the search for left-over files, a link is judged by what it leads to before the run, so a second
+  name for a hauler's file can be left over. A `.csv` link that leads nowhere, or out of the folder,
+  can't be read.
 - On a disk that ignores case, BERG.csv is berg's file, and is replaced. Elsewhere it's another file.
 - `sample` never replaces a file, and exits with 3 if one of its names is taken.

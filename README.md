@@ -45,7 +45,7 @@ The tally above prints:
 |-|-|
 | 0 | All went well, as far as the report shows |
 | 1 | The tally is complete, but it lists a tree as repeated with changes, a problem with pickups, or logs that were left out, as in the sample |
-| 2 | An argument or an input can't be used, or a hauler's file is left over. Nothing was written |
+| 2 | An argument or an input can't be used, or something in the `--out` folder is in the way or left over. Nothing was written |
 | 3 | Some output couldn't be written |
 | 141 | What was reading the output stopped early, as `head` does |
 
@@ -132,6 +132,16 @@ Each pile shows the same figures as in the whole tally:
 - The list of changed trees stays whole.
 - Exit code 1 goes by what's listed, so a left-out log or a problem that isn't shown doesn't cause it.
 - **The haulers' files stay whole.** With `--out`, they still have the piles at every landing.
+
+## What a hauler's file may replace
+
+It replaces only an ordinary file that has no bytes, or whose first line is the header of a hauler's
+file. The byte-order mark is optional, and the line may have either ending or none.
+
+Anything else under that name, such as a list of pickups, a folder, a symbolic link or a file that
+can't be read, stops the run with 2 before anything is printed or saved. The message names each one.
+Move or remove them, and run it again. So **a hauler's file whose header a spreadsheet has changed has
+to be moved before the next run.**
 
 ## Left-over files
 

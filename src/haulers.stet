@@ -85,6 +85,7 @@ pub fn HaulerFile.contents(self) -> Text {
 // Returns none unless the first line is the header of a hauler's file.
 pub fn after_header(contents: [u8]) -> [u8]? {
   rest = try (contents.strip_prefix(byte_order_mark) else contents).strip_prefix(header)
+  if rest.is_empty() { return rest }
   rest.strip_prefix("\r\n") else rest.strip_prefix("\n")
 }
 

@@ -389,6 +389,15 @@ spec fn was_told_apart(output: Path, input: cli.File) -> Bool {
   any io.is_same_file(a, b) returned false { a == output and b == input.path() }
 }
 
+spec fn was_found_replaceable(path: Path) -> Bool {
+  any io.stat_no_follow(seen) returned found {
+    seen == path
+      and if found is some(stat) {
+        stat.kind == :file and any may_replace(read) returned true { read == path }
+      }
+  }
+}
+
 fn save_hauler_files(folder: Path, files: [HaulerFile], inputs: [cli.File]) {
   // Each file is saved under its own name, and nothing else is written.
   claim before io.save(path, contents, _) {
@@ -410,43 +419,74 @@ fn save_hauler_files(folder: Path, files: [HaulerFile], inputs: [cli.File]) {
     every input in inputs { was_told_apart(path, input) }
   }
 
-  // Nor until the folder has been locked, and then found to have nothing left over.
-  claim before refuse_left_overs(_, _) { io.lock returned _ }
+  // Nor until the folder has been locked, and then found to have nothing to lose or left over.
+  claim before may_replace(_) { io.lock returned _ }
+  claim before left_over_problems(_, _) { io.lock returned _ }
   claim before io.save(_, _, _) {
-    last refuse_left_overs(checked, written) returned _ and checked == folder and written == files
+    (every file in files { was_found_replaceable(path_of(file, folder)) })
+      and last left_over_problems(checked, written) returned problems
+      and problems.is_empty()
+      and checked == folder
+      and written == files
   }
 
   claim if fails Failure(_) { io.save never called }
   claim never uses files except [files.read, io.make_folders, io.lock, io.save]
-
-  for done, file in files {
-    invariant every earlier in files[..done], input in inputs {
-      was_told_apart(path_of(earlier, folder), input)
-    }
-
-    for input in inputs {
-      if io.is_same_file(path_of(file, folder), input.path()) {
-        fail Failure.bad_input("{input.text()}: a hauler's file would overwrite this input")
-      }
-    }
-  }
 
   io.make_folders(folder)
 
   // Without this, two runs at once could leave the haulers with files from different tallies, or
   // each miss the files that the other leaves over.
   _lock = io.lock("{folder}/")
-  refuse_left_overs(folder, files)
+  problems = obstacles(folder, files, inputs) + left_over_problems(folder, files)
+  if not problems.is_empty() { fail Failure.bad_input(problems.join("; ")) }
   for file in files { io.save(path_of(file, folder), file.contents()) }
+}
+
+// Returns a message for each thing that saving these files would replace, but mustn't.
+fn obstacles(folder: Path, files: [HaulerFile], inputs: [cli.File]) -> List<Text> {
+  var problems = List<Text>()
+  for file in files {
+    obstacle = obstacle_at(path_of(file, folder), inputs) catch e { some(e.unquoted()) }
+    if obstacle is some(reason) { problems.push("{reason}, so move or remove it") }
+  }
+
+  problems
+}
+
+fn obstacle_at(path: Path, inputs: [cli.File]) -> Text? {
+  found = io.stat_no_follow(path)
+  if found is some(stat) and stat.kind != :file {
+    return "{path.display()}: it isn't an ordinary file"
+  }
+
+  for input in inputs {
+    if io.is_same_file(path, input.path()) {
+      return "{input.text()}: a hauler's file would overwrite this input"
+    }
+  }
+
+  if found is none or may_replace(path) { return none }
+  "{path.display()}: it isn't a hauler's file"
+}
+
+fn may_replace(path: Path) -> Bool {
+  start = read_start(io.open(path))
+  start.is_empty() or haulers.after_header(start) is not none
+}
+
+// Reads enough to tell a hauler's file by. Any other file may be huge.
+fn read_start(file: io.File) -> List<u8> {
+  file.read_exact(0, min(file.size(), haulers.max_header_bytes)) else fail file.error(:changed)
 }
 
 spec fn was_cleared(folder: Path, name: Str) -> Bool {
   any has_piles(parent, checked) returned false { parent == folder and checked == name }
 }
 
-// Fails if the folder has a file that would still list piles once these have been saved, or may.
-fn refuse_left_overs(folder: Path, files: [HaulerFile]) {
-  claim if succeeds {
+// Returns messages about the files that would still list piles once these have been saved, or may.
+fn left_over_problems(folder: Path, files: [HaulerFile]) -> List<Text> {
+  claim if result.is_empty() {
     last names_kept(listed, written) returned kept
       and listed == folder
       and written == files
@@ -455,7 +495,7 @@ fn refuse_left_overs(folder: Path, files: [HaulerFile]) {
       }
   }
 
-  names = names_kept(folder, files) catch e { fail Failure.bad_input(e.unquoted()) }
+  names = names_kept(folder, files) catch e { return [e.unquoted()] }
   var left_over = List<Text>(), problems = List<Text>()
   for done, name in names {
     invariant if left_over.is_empty() and problems.is_empty() {
@@ -478,7 +518,7 @@ fn refuse_left_overs(folder: Path, files: [HaulerFile]) {
     problems.push("{advice}: {left_over.join(", ")}")
   }
 
-  if not problems.is_empty() { fail Failure.bad_input(problems.join("; ")) }
+  problems
 }
 
 spec fn is_replaced(folder: Path, name: Str, files: [HaulerFile]) -> Bool {
@@ -521,11 +561,8 @@ fn has_piles(folder: Path, name: Str) -> Bool {
   path = path_in(folder, name)
   if io.stat(path) is some(stat) and stat.kind != :file { return false }
 
-  // Any other file may be huge, so only its start is read.
   file = io.open(path)
-  var start = List<u8>()
-  file.read_with(max_bytes: haulers.max_header_bytes, chunk => start.extend(chunk))
-  haulers.after_header(start) is not none and haulers.lists_piles(file.read_all())
+  haulers.after_header(read_start(file)) is not none and haulers.lists_piles(file.read_all())
 }
 
 fn print(text: Str) {

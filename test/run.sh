@@ -68,6 +68,29 @@ rm demo/haulers/berg.csv
 tally_again 2
 expect_text err 'moe.csv: no such file or folder'
 
+# A link isn't replaced, wherever it leads, and nor is a pipe. berg.csv would be saved first.
+mkdir linked
+cp demo/haulers/lund.csv linked/kept.txt
+tally_into_linked() {
+  expect_exit 2 "$PROGRAM" tally demo/early.stem --mill demo/mill.csv --out linked
+  expect_text err "linked/lund.csv: $1, so move or remove it"
+  [ ! -s out ]
+  [ ! -e linked/berg.csv ]
+  rm linked/lund.csv
+}
+
+for target in kept.txt ../demo/haulers/lund.csv ../demo/mill.csv . nowhere lund.csv; do
+  ln -s "$target" linked/lund.csv
+  tally_into_linked "it isn't an ordinary file"
+done
+
+mkfifo linked/lund.csv
+tally_into_linked "it isn't an ordinary file"
+
+# A huge file under a hauler's name isn't read through either.
+dd if=/dev/null of=linked/lund.csv bs=1048576 seek=100000 2> /dev/null
+tally_into_linked "it isn't a hauler's file"
+
 # A transfer that stopped early.
 head -c 50000 demo/late.stem > torn.stem
 expect_exit 2 "$PROGRAM" tally demo/early.stem torn.stem --mill demo/mill.csv
