@@ -261,6 +261,12 @@ All of them share three gaps, which are only tested:
   any row whose landing has no tree, and every changed tree. Each is exactly as in the whole tally.
 - A named landing that has no tree stops the run.
 
+**Only an empty file or a hauler's file is replaced (14).**
+- No hauler's file is saved until each one's name has been found to be free, or to be that of an
+  ordinary file that's empty or has the header as its first line.
+- That takes it that no other program changes the folder between the check and the save. That the
+  message names each thing that's in the way is only tested.
+
 How the rest is tested:
 - The reader of stem files is compared with a plain one that's written from FORMAT.md, on drawn and
   altered records under a right checksum. What's written reads back, and a file that's cut short or

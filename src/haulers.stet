@@ -82,8 +82,20 @@ pub fn HaulerFile.contents(self) -> Text {
   byte_order_mark + writer.take_text()
 }
 
+spec fn has_first_line(contents: [u8], line: [u8]) -> Bool {
+  contents == line
+    or contents.starts_with(line + ['\n'])
+    or contents.starts_with(line + ['\r', '\n'])
+}
+
+pub spec fn begins_with_header(contents: [u8]) -> Bool {
+  has_first_line(contents, header) or has_first_line(contents, byte_order_mark.bytes + header.bytes)
+}
+
 // Returns none unless the first line is the header of a hauler's file.
 pub fn after_header(contents: [u8]) -> [u8]? {
+  claim (result is not none) == begins_with_header(contents)
+
   rest = try (contents.strip_prefix(byte_order_mark) else contents).strip_prefix(header)
   if rest.is_empty() { return rest }
   rest.strip_prefix("\r\n") else rest.strip_prefix("\n")

@@ -443,10 +443,22 @@ fn save_hauler_files(folder: Path, files: [HaulerFile], inputs: [cli.File]) {
   for file in files { io.save(path_of(file, folder), file.contents()) }
 }
 
+spec fn was_found_free(path: Path, inputs: [cli.File]) -> Bool {
+  was_found_replaceable(path) and every input in inputs { was_told_apart(path, input) }
+}
+
 // Returns a message for each thing that saving these files would replace, but mustn't.
 fn obstacles(folder: Path, files: [HaulerFile], inputs: [cli.File]) -> List<Text> {
+  claim if result.is_empty() {
+    every file in files { was_found_free(path_of(file, folder), inputs) }
+  }
+
   var problems = List<Text>()
-  for file in files {
+  for done, file in files {
+    invariant if problems.is_empty() {
+      every earlier in files[..done] { was_found_free(path_of(earlier, folder), inputs) }
+    }
+
     obstacle = obstacle_at(path_of(file, folder), inputs) catch e { some(e.unquoted()) }
     if obstacle is some(reason) { problems.push("{reason}, so move or remove it") }
   }
@@ -455,6 +467,8 @@ fn obstacles(folder: Path, files: [HaulerFile], inputs: [cli.File]) -> List<Text
 }
 
 fn obstacle_at(path: Path, inputs: [cli.File]) -> Text? {
+  claim if succeeds and result is none { was_found_free(path, inputs) }
+
   found = io.stat_no_follow(path)
   if found is some(stat) and stat.kind != :file {
     return "{path.display()}: it isn't an ordinary file"
@@ -471,6 +485,13 @@ fn obstacle_at(path: Path, inputs: [cli.File]) -> Text? {
 }
 
 fn may_replace(path: Path) -> Bool {
+  claim never uses files except [files.read]
+  claim every contents: List<u8> {
+    if succeeds and io.holds(path.display(), contents) {
+      result == (contents.is_empty() or haulers.begins_with_header(contents))
+    }
+  }
+
   start = read_start(io.open(path))
   start.is_empty() or haulers.after_header(start) is not none
 }
