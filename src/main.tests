@@ -114,6 +114,26 @@ test "one input that can't be used stops the whole tally" with scenarios {
   })
 }
 
+test "an option that takes one value can't be repeated, even with the same one" with scenarios {
+  with_tool(() => {
+    write_file("new.csv", small_table)
+    (command, option, first, second) = each(
+      ("tally mon", "--mill", "mill.csv", "new.csv"),
+      ("tally mon --mill mill.csv", "--out", "o", "p"),
+      ("tree 1 mon", "--mill", "mill.csv", "new.csv"),
+      ("sample --trees 10", "--out", "o", "p"),
+      ("sample --out o", "--trees", "10", "11"),
+      ("sample --out o --trees 10", "--seed", "1", "2"),
+    )
+
+    before = files_on_disk()
+    result = run_command("{command} {option} {first} {option}{each(" ", "=")}{each(first, second)}")
+    expect (result.exit_code, result.stdout) == (2, "")
+    expect result.stderr.contains("{option} was given twice")
+    expect files_on_disk() == before
+  })
+}
+
 test "a table can't use the ungraded pile's name" with scenarios {
   with_tool(() => {
     write_file("mill.csv", small_table.replace("pulp", each("(no grade)", " (no grade)\t")))
