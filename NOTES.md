@@ -28,6 +28,7 @@
 12. Emptying a pile never removes wood that was measured later.
 13. A pile shows the same figures with `--landing` as without it.
 14. `tally` never replaces a file that has anything in it, unless it begins with a hauler's header.
+15. No option that's given is silently dropped.
 
 ## Other rules
 - A pile is one grade at one landing. The mill's table names its hauler and its truck's size.

@@ -20,6 +20,9 @@ Build it with `stet build`, which writes tmp/main. Then:
   With `--landing` it reports on [only the landings named](#one-landing-at-a-time).
 - `tree` shows one tree's calibration, logs and shape, such as a tree that `tally` reported.
 
+Only `--pickups` and `--landing` may be repeated. A second `--mill`, `--out`, `--trees` or `--seed`
+stops the run with 2, even if it has the same value.
+
 The tally above prints:
 
     Landing      Grade          Hauler  Logs       m³  Loads  Last load m³

@@ -82,7 +82,7 @@ fn main() -> u8 {
     result == if failure is :bad_input(_) { 2 } else { 3 }
   }
 
-  command = cli.read<Command>("stemtally") catch e { return cli.report(e) }
+  command = cli.read<Command>("stemtally", reject_repeats: true) catch e { return cli.report(e) }
   run(command) catch failure {
     (code, message) = match failure {
       :bad_input(message) => (bad_input_code, message)
