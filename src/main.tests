@@ -727,6 +727,62 @@ test "lists that overlap are merged, and piles that are cleared are left out" wi
   })
 }
 
+test "a waybill that a spreadsheet saved without its zeros is taken off once" with scenarios {
+  with_tool(() => {
+    expect run_command("sample --out demo").exit_code == 0
+    row = "berg,01041,2027-01-04T09:30:00Z,Bridge Road,pine saw,42,no\n"
+    again = pickups_header + """
+      berg,1041,2027-01-04T09:30:00Z,Bridge Road,pine saw,42,no
+      lund,W-07,2027-01-05T08:00:00Z,Bridge Road,softwood pulp,10,no
+      lund,W-7,2027-01-05T08:00:00Z,Bridge Road,softwood pulp,10,no
+      berg,0,2027-01-05T09:00:00Z,Quarry Gate,pine saw,20,no
+      berg,000,2027-01-05T09:00:00Z,Quarry Gate,pine saw,20,no
+      berg,00123456789012345678901234567890,2027-01-05T10:00:00Z,Quarry Gate,spruce saw,5,no
+      berg,123456789012345678901234567890,2027-01-05T10:00:00Z,Quarry Gate,spruce saw,5,no
+      berg,123456789012345678901234567891,2027-01-05T10:00:00Z,Quarry Gate,spruce saw,5,no
+
+      """
+    write_file("first.csv", pickups_header + row)
+    write_file("again.csv", again)
+    tables = """
+      Landing      Grade          Hauler  Logs       m³  Loads  Last load m³
+      Bridge Road  birch pulp     lund     185   27.896      1        27.896
+      Bridge Road  pine saw       berg       -   53.766      2        11.766
+      Bridge Road  softwood pulp  lund       -   22.290      1        22.290
+      Bridge Road  spruce saw     berg     279   78.952      2        33.952
+      Bridge Road  (no grade)     -         18    2.792      -             -
+      Quarry Gate  birch pulp     lund     104   14.310      1        14.310
+      Quarry Gate  pine saw       berg       -   43.093      2         1.093
+      Quarry Gate  softwood pulp  lund     591   29.060      1        29.060
+      Quarry Gate  spruce saw     berg       -   35.898      1        35.898
+      Quarry Gate  (no grade)     -         25    4.450      -             -
+      Total                                  -  312.508     11
+
+      Picked up: 6 waybills
+      Landing      Grade          Cut m³  Hauled m³  Waiting m³  Gap m³  Problem
+      Bridge Road  pine saw       95.766     42.000      53.766   0.000  -
+      Bridge Road  softwood pulp  42.290     20.000      22.290   0.000  -
+      Quarry Gate  pine saw       63.093     20.000      43.093   0.000  -
+      Quarry Gate  spruce saw     45.898     10.000      35.898   0.000  -
+
+      """
+    expect run_command("{tally_demo} --pickups first.csv --pickups again.csv")
+      == CommandResult { exit_code: 1, stdout: tables + sample_faults }
+  })
+}
+
+test "rows of one waybill have to agree, with or without its zeros" with scenarios {
+  with_tool(() => {
+    save_two_logs()
+    (first, second) = each(("0731", "731"), ("731", "00731"))
+    row = "2027-01-05T09:00:00Z,Bridge,pulp"
+    rows = "moe,{first},{row},0.005,no\nmoe,{second},{row},0.006,no\n"
+    write_file("loads.csv", pickups_header + rows)
+    expect run_command(tally_with_loads)
+      == refusal("loads.csv: an earlier row gives waybill {second} of moe other values, on line 3")
+  })
+}
+
 // Saves a.stem, which has a tree from 2027-01-04T06:00:00Z and one from the second on each side of
 // it, and a table in which berg hauls their logs.
 fn save_three_trees() {
