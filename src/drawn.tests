@@ -166,12 +166,28 @@ pub fn trips(seed: Int, piles: Map<(Text, Text?), List<Int>>) -> List<Trip> {
   })
 }
 
+// The waybills in each list are all different.
+const similar_waybills: List<List<Text>> = [
+  ["0", "1", "10"],
+  ["101", "11", "110"],
+  ["18446744073709551616", "18446744073709551617", "0"],
+  ["W-7", "W-07", "7"],
+  ["7a", "07a", "7"],
+  ["7", "+7", "7.0"],
+  ["0 7", "7", "00 7"],
+  ["0٧", "٧", "7"],
+]
+
 // Spreads the trips over some lists, in any order and with repeats that are spelled differently.
 pub fn lists(seed: Int, made: [Trip]) -> List<Text> {
   var rng = random.new(seed), rows = List<Text>()
+  numbers = pick(edit rng, similar_waybills)
   for at, trip in made {
-    waybill = "{["Berg", "berg", "Moe"][at % 3]},{at / 3}"
-    for _ in 0..rng.between(1, 3) { rows.push("{waybill},{spell(edit rng, trip)}\n") }
+    (hauler, number) = (["Berg", "berg", "Moe"][at % 3], numbers[at / 3])
+    for _ in 0..rng.between(1, 3) {
+      zeros = if number.bytes.all(c => c.is_digit()) { pick(edit rng, [0, 0, 1, 2, 40]) } else { 0 }
+      rows.push("{hauler},{"0".repeat(zeros)}{number},{spell(edit rng, trip)}\n")
+    }
   }
 
   rng.shuffle(edit rows)
