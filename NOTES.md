@@ -24,7 +24,7 @@
 10. `tally` exits with 0 only if it lists no log as left out, no tree as changed, and no problem in
     the account of pickups. It always lists every changed tree, and without `--landing` all the rest.
 11. Each pickup is taken off once, and only from its own pile, however the lists are ordered or
-    repeated.
+    repeated, and with or without its waybill's leading zeros.
 12. Emptying a pile never removes wood that was measured later.
 13. A pile shows the same figures with `--landing` as without it.
 14. `tally` never replaces a file that has anything in it, unless it begins with a hauler's header.
@@ -69,7 +69,7 @@
   `no` have to be in lower case.
 - A pickup's time may have `t` or a space for `T`, and `z` for `Z`, but an offset such as `+01` or
   `+0100` is refused. A leap second counts as the second before it.
-- If two rows of one waybill disagree, the message names the one that's read later.
+- If two rows of one waybill disagree, the message names the one that's read later, as it's spelled.
 - Times are taken as given, and never compared with today's date.
 - For `--landing`, a tree is at the landing of the copy that's counted, even if it has no sound log.
   A site with no trees puts no tree at its landing, and nor does a copy that a correction replaced.

@@ -83,8 +83,9 @@ around a cell are dropped, except in `landing`. A cell that breaks these rules s
 
 | Column | |
 |-|-|
-| `hauler`, `waybill` | Not blank, and compared by exact spelling. The hauler needn't be in the mill's table |
-| `landing`, `grade` | The same. `(no grade)` is the ungraded pile |
+| `hauler` | Not blank, and compared by exact spelling. It needn't be in the mill's table |
+| `landing`, `grade` | Not blank, and compared by exact spelling. `(no grade)` is the ungraded pile |
+| `waybill` | Not blank. If it has only the digits 0 to 9, leading zeros make no difference, so 01041 is 1041. Any other keeps its exact spelling, so W-07 and W-7 are two |
 | `time` | RFC 3339, with Z or an offset such as `+01:00`. A fraction of a second is dropped |
 | `volume_m3` | From 0 to 9999, with at most three decimals |
 | `emptied` | `yes` if the truck took the last log, and otherwise `no` or empty |

@@ -286,7 +286,7 @@ fn read_mill(file: cli.File) -> Mill {
 }
 
 spec fn lists(rows: [pickup_list.Row], waybill: Waybill, pickup: Pickup) -> Bool {
-  any row in rows { row.waybill == waybill and row.pickup == pickup }
+  any row in rows { row.waybill.unpadded() == waybill and row.pickup == pickup }
 }
 
 spec fn was_listed(waybill: Waybill, pickup: Pickup) -> Bool {

@@ -5,14 +5,21 @@ pub data PileName { landing: Text, grade: Text? }
 
 pub data Waybill { hauler: Text, number: Text }
 
+// A spreadsheet drops the zeros before a number, so they can't tell two waybills apart.
+pub fn Waybill.unpadded(self) -> Waybill {
+  if not @number.bytes.all(c => c is '0'..='9') { return self }
+  first = @number.bytes.find_where(c => c != '0') else max(@number.size - 1, 0)
+  Waybill { hauler: @hauler, number: @number[first..] }
+}
+
 pub type Second = Int  // Counted as a tree's time is, but it may be outside a stem file's range.
 pub type PickupLiters = Int where 0 <= it <= 9_999_000
 
 pub data Pickup { at: Second, pile: PileName, liters: PickupLiters, is_emptying: Bool }
 
 pub type Pickups {
-  pub readonly by_waybill: Map<Waybill, Pickup> = Map(),
-  emptyings: Map<PileName, Second> = Map(),  // The latest of each pile.
+  pub readonly by_waybill: Map<Waybill, Pickup> = Map(),  // Its keys are unpadded.
+  emptyings: Map<PileName, Second> = Map(),               // The latest of each pile.
 }
   claim every pile, latest in @emptyings {
     any _, pickup in @by_waybill { pickup.empties(pile) and pickup.at == latest }
@@ -40,13 +47,15 @@ pub fn Pickups.new() -> Pickups {
 }
 
 // Returns false if the waybill is already held with other values.
-pub fn Pickups.add(edit self, waybill: Waybill, pickup: Pickup) -> Bool {
-  claim @by_waybill.get(waybill) == ((old @by_waybill).get(waybill) else pickup)
-  claim result == (@by_waybill.get(waybill) == pickup)
+pub fn Pickups.add(edit self, written: Waybill, pickup: Pickup) -> Bool {
+  spec key = written.unpadded()
+  claim @by_waybill.get(key) == ((old @by_waybill).get(key) else pickup)
+  claim result == (@by_waybill.get(key) == pickup)
   claim every other: Waybill {
-    other == waybill or @by_waybill.get(other) == (old @by_waybill).get(other)
+    other == key or @by_waybill.get(other) == (old @by_waybill).get(other)
   }
 
+  waybill = written.unpadded()
   if @by_waybill.get(waybill) is some(held) { return held == pickup }
   @by_waybill[waybill] = pickup
   if pickup.is_emptying {
