@@ -250,6 +250,8 @@ All of them share three gaps, which are only tested:
 **Each pickup is taken off once, from its own pile (11).**
 - `tally` reads every list that it's given, and takes one pickup for each hauler and waybill, however
   the rows are ordered or repeated.
+- Two of a hauler's waybills are taken for one just when they're spelled alike, or have only digits
+  and differ only in their leading zeros.
 - A pile with no pickup stays as it was cut. Any other is left with [what's waiting](#pickups) after
   its own pickups alone.
 - Without `--landing`, the account has a row for just the landings and grades that pickups name, with

@@ -12,6 +12,21 @@ pub fn Waybill.unpadded(self) -> Waybill {
   Waybill { hauler: @hauler, number: @number[first..] }
 }
 
+// The short one has only digits, and the long one is the same with some zeros before it.
+spec fn pads(long: [u8], short: [u8]) -> Bool {
+  0 < short.size < long.size
+    and (every c in short { '0' <= c <= '9' })
+    and long.ends_with(short)
+    and every at in 0..long.size - short.size { long[at] == '0' }
+}
+
+// Leading zeros never make two pickups of one, and nothing else makes one of two.
+pub proof fn only_zeros_are_ignored(a: Waybill, b: Waybill) {
+  claim (a.unpadded() == b.unpadded())
+    == (a.hauler == b.hauler
+      and (a.number == b.number or pads(a.number, b.number) or pads(b.number, a.number)))
+}
+
 pub type Second = Int  // Counted as a tree's time is, but it may be outside a stem file's range.
 pub type PickupLiters = Int where 0 <= it <= 9_999_000
 
