@@ -846,6 +846,62 @@ test "a problem in the account gives exit code 1, with the haulers' files saved"
   })
 }
 
+test "a Gap below zero by over 1 m³ and over a tenth of Cut is a problem" with scenarios {
+  with_tool(() => {
+    expect run_command("sample --out demo").exit_code == 0
+    list = pickups_header + """
+      lund,1,2026-01-05T09:00:00Z,Bridge Road,birch pulp,27.896,yes
+      berg,2,2027-01-05T09:00:00Z,Bridge Road,pine saw,105.342,yes
+      lund,3,2027-01-05T09:00:00Z,Bridge Road,softwood pulp,60,no
+      berg,4,2027-01-05T09:00:00Z,Bridge Road,spruce saw,45,yes
+      lund,5,2027-01-05T09:00:00Z,Bridge Road,(no grade),3.792,yes
+      lund,6,2027-01-05T09:00:00Z,Quarry Gate,birch pulp,15.741,yes
+      berg,7,2027-01-05T09:00:00Z,Quarry Gate,spruce saw,50.488,yes
+      lund,8,2027-01-05T09:00:00Z,Quarry Gate,(no grade),5.451,yes
+
+      """
+    write_file("gaps.csv", list)
+    tables = """
+      Landing      Grade          Hauler  Logs       m³  Loads  Last load m³
+      Bridge Road  birch pulp     lund       -   27.896      1        27.896
+      Quarry Gate  pine saw       berg     223   63.093      2        21.093
+      Quarry Gate  softwood pulp  lund     591   29.060      1        29.060
+      Total                                  -  120.049      4
+
+      Picked up: 8 waybills
+      Landing      Grade          Cut m³  Hauled m³  Waiting m³   Gap m³  Problem
+      Bridge Road  birch pulp     27.896     27.896      27.896  -27.896  gap far below zero
+      Bridge Road  pine saw       95.766    105.342       0.000   -9.576  -
+      Bridge Road  softwood pulp  42.290     60.000       0.000  -17.710  more hauled than cut
+      Bridge Road  spruce saw     78.952     45.000       0.000   33.952  -
+      Bridge Road  (no grade)      2.792      3.792       0.000   -1.000  -
+      Quarry Gate  birch pulp     14.310     15.741       0.000   -1.431  -
+      Quarry Gate  spruce saw     45.898     50.488       0.000   -4.590  gap far below zero
+      Quarry Gate  (no grade)      4.450      5.451       0.000   -1.001  gap far below zero
+
+      """
+    expect run_command("{tally_demo} --pickups gaps.csv")
+      == CommandResult { exit_code: 1, stdout: tables + sample_faults }
+  })
+}
+
+test "an emptying that takes far more than was cut gives exit code 1" with scenarios {
+  with_tool(() => {
+    save_two_logs()
+    write_file("loads.csv", pickups_header + "moe,1,2027-01-05T09:00:00Z,Bridge,pulp,42,yes\n")
+    stdout = """
+      Landing  Grade  Hauler  Logs     m³  Loads  Last load m³
+      Total                      0  0.000      0
+
+      Picked up: 1 waybill
+      Landing  Grade  Cut m³  Hauled m³  Waiting m³   Gap m³  Problem
+      Bridge   pulp    0.017     42.000       0.000  -41.983  gap far below zero
+
+      """
+    expect run_command(tally_with_loads) == CommandResult { exit_code: 1, stdout }
+  })
+}
+
 test "a list with only its header changes nothing" with scenarios {
   with_tool(() => {
     write_file("loads.csv", pickups_header)
