@@ -154,15 +154,18 @@ fn cubic_meters(liters: Int) -> Text { "{liters / 1000}.{(liters % 1000).zero_pa
 // One real pickup, which the lists may give many times.
 pub data Trip { pile: (Text, Text?), second: Int, liters: Int, is_last: Bool }
 
-// Takes each pile's logs' volumes, so that a trip can take just about all that's there.
+// Takes each pile's logs' volumes, so that a trip can take just about all that's there, or about
+// a cubic meter more.
 pub fn trips(seed: Int, piles: Map<(Text, Text?), List<Int>>) -> List<Trip> {
   var rng = random.new(seed)
   slips: List<(Text, Text?)> = [("Bridge ", "saw"), ("Bridge", "Saw"), ("Gate", none)]
   List.filled_by(rng.between(0, 8), _ => {
     pile = pick(edit rng, if piles.is_empty() or rng.below(12) == 0 { slips } else { piles.keys() })
     whole = (piles.get(pile)?.sum() else 0) / 1000
-    liters = pick(edit rng, [0, 1, whole / 9, whole / 9, whole / 3, whole, whole + 1])
-    Trip { pile, second: rng.between(-1, 5), liters, is_last: rng.below(4) == 0 }
+    too_much = pick(edit rng, [1000, 1001, whole + 1000, whole + 1001, 42_000])
+    liters = pick(edit rng, [0, 1, whole / 9, whole / 9, whole / 3, whole, whole + 1, too_much])
+    is_last = rng.below(if liters == too_much { 2 } else { 4 }) == 0
+    Trip { pile, second: rng.between(-1, 5), liters, is_last }
   })
 }
 

@@ -166,14 +166,19 @@ fn Expected.account(self, pile: (Text, Text?)) -> Account? {
   }
 
   left = to_liter(added) - taken
+  cut = to_liter(logs.sum(log => log.volume))
+  (hauled, waiting) = (trips.sum(trip => trip.liters * 1000), max(left, 0))
+  below_zero = hauled + waiting - cut
   Account {
-    cut: to_liter(logs.sum(log => log.volume)),
-    hauled: trips.sum(trip => trip.liters * 1000),
-    waiting: max(left, 0),
+    cut,
+    hauled,
+    waiting,
     problem: if logs.is_empty() {
       "no such pile"
     } else if left < 0 {
       "more hauled than cut"
+    } else if below_zero > 1_000_000 and below_zero > cut / 10 {
+      "gap far below zero"
     } else {
       "-"
     },
@@ -366,7 +371,7 @@ test "the drawn jobs often have each thing that the rules are about" {
 
 test "the drawn trips often have each thing that the rules are about" {
   results = List.filled_by(200, seed => with_drawn_trips(drawn.job(seed), seed + 200))
-  for problem in ["no such pile", "more hauled than cut"] {
+  for problem in ["no such pile", "more hauled than cut", "gap far below zero"] {
     expect results.count(each => each.problems().has(problem)) >= 20
   }
 

@@ -89,6 +89,13 @@ pub fn Stock.new(tally: Tally, pickups: Pickups) -> Stock {
     shown + hauled_lately(id.name(), pickups) * 1000 > pile.volume_since - 500
   }
 
+  // A row that shows no problem accounts for little more wood than was ever cut.
+  claim every _, row in result.account {
+    if row.problem is none {
+      row.hauled + row.waiting <= row.cut + max(1000, row.cut / 10)
+    }
+  }
+
   claim every mill: Mill {
     if tally.follows(mill) { result.follows(mill) }
   }
