@@ -99,9 +99,14 @@ made after the second of its latest emptying count. A pile with any pickup shows
 and if nothing is waiting, it's left out of the piles' table and the hauler's file.
 
 **The account** has a row for each landing and grade that a pickup names. Cut and Hauled take no
-notice of emptying, and Gap is Cut less Hauled less Waiting. The problem is "no such pile" if no
-counted log has that landing and grade, or else "more hauled than cut" if the sum for what's waiting
-went below zero. Either may be a typing slip that hides wood, so it gives exit code 1.
+notice of emptying, and Gap is Cut less Hauled less Waiting. A row's problem is the first of these
+that it has. Each may be a typing slip that hides wood, so it gives exit code 1.
+
+| Problem | |
+|-|-|
+| no such pile | No counted log has that landing and grade |
+| more hauled than cut | The sum for what's waiting went below zero |
+| gap far below zero | Gap is below zero by more than 1 m³, and also by more than a tenth of Cut, going by the figures as shown |
 
 **Two limits:**
 - An emptying hides wood if its date is too late, or if cut wood hadn't yet reached the landing. Only
@@ -256,6 +261,8 @@ All of them share three gaps, which are only tested:
   its own pickups alone.
 - Without `--landing`, the account has a row for just the landings and grades that pickups name, with
   the right Cut, Hauled, Waiting and Problem.
+- In a row with no problem, Hauled and Waiting together are over Cut by at most 1 m³, or by a tenth
+  of Cut if that's more.
 
 **An emptying never removes wood that was measured later (12).**
 - An emptied pile starts again from exactly the trees measured after its latest emptying, and only

@@ -84,6 +84,7 @@ fn describe_problem(problem: Problem) -> Text {
   match problem {
     :no_such_pile => "no such pile"
     :more_hauled_than_cut => "more hauled than cut"
+    :gap_far_below_zero => "gap far below zero"
   }
 }
 

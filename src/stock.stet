@@ -7,7 +7,7 @@ import ./trunk { Volume, liter, nearest_liters }
 // A pile that has a pickup has no number of logs, since a waybill doesn't count them.
 pub data Waiting { logs: Int?, volume: Volume }
 
-pub type Problem = no_such_pile | more_hauled_than_cut
+pub type Problem = no_such_pile | more_hauled_than_cut | gap_far_below_zero
 
 // One row of the account. Its volumes are in liters.
 pub data Balance { waybills: Size, cut: Int, hauled: Int, waiting: Int, problem: Problem? }
@@ -52,7 +52,13 @@ spec fn Balance.is_true_of(self, id: PileId, pile: Pile, pickups: Pickups) -> Bo
   left = liters_left(id, pile, pickups)
   @cut == (pile.volume + 500) / 1000
     and @waiting == max(left, 0)
-    and if left < 0 { @problem is some(:more_hauled_than_cut) } else { @problem is none }
+    and if left < 0 {
+      @problem is some(:more_hauled_than_cut)
+    } else if @gap() < -1000 and 10 * @gap() < -@cut {
+      @problem is some(:gap_far_below_zero)
+    } else {
+      @problem is none
+    }
 }
 
 spec fn Balance.has_no_pile(self) -> Bool {
@@ -149,23 +155,29 @@ pub fn Stock.new(tally: Tally, pickups: Pickups) -> Stock {
   Stock { piles, account }
 }
 
+const gap_allowed_liters = 1000  // How far below zero any pile's Gap may be.
+
 fn balance_of(pile: Pile, own: [Pickup]) -> Balance {
   hauled_since =
     own.sum(pickup => if is_since(pile.emptied, pickup.at) { pickup.liters } else { 0 })
   left = nearest_liters(pile.volume_since) - hauled_since
-  Balance {
+  var row = Balance {
     waybills: own.size,
     cut: nearest_liters(pile.volume),
     hauled: own.sum(pickup => pickup.liters),
     waiting: max(left, 0),
-    problem: if pile.logs == 0 {
-      :no_such_pile
-    } else if left < 0 {
-      :more_hauled_than_cut
-    } else {
-      none
-    },
+    problem: none,
   }
+
+  if pile.logs == 0 {
+    row.problem = :no_such_pile
+  } else if left < 0 {
+    row.problem = :more_hauled_than_cut
+  } else if -row.gap() > max(gap_allowed_liters, row.cut / 10) {
+    row.problem = :gap_far_below_zero
+  }
+
+  row
 }
 
 // What's taken off a pile doesn't depend on the order in which the pickups were read.
