@@ -547,6 +547,40 @@ test "any hauler's name is either refused with nothing saved, or gets its file" 
   })
 }
 
+test "--out does the same however its folder is spelled" with scenarios {
+  with_tool(() => {
+    (folder, ending) = (each("o", "o/p", "."), each("/.", "/./.", "/", "/./", "//."))
+    if each(false, true) {
+      write_file("{folder}/Berg.csv".trim_prefix("./"), hauler_header)
+    }
+
+    result = run_command("tally mon --mill mill.csv --out {folder}{ending}")
+    expect result == CommandResult { stdout: piles }
+    after = files_on_disk()
+    expect run_command("tally mon --mill mill.csv --out {folder}") == result
+    expect files_on_disk() == after
+
+    write_file("{folder}/Lund.csv".trim_prefix("./"), pickups_header)
+    write_file("{folder}/Moe.csv".trim_prefix("./"), hauler_header + bridge_row)
+    refused = run_command("tally mon --mill mill.csv --out {folder}{ending}")
+    expect refused.exit_code == 2
+    expect refused.stderr.contains("Lund.csv") and refused.stderr.ends_with("them: Moe.csv\n")
+  })
+}
+
+test "--out out/. replaces an empty file and a bare header in out" with scenarios {
+  with_tool(() => {
+    expect run_command("sample --out demo").exit_code == 0
+    write_file("out/berg.csv", "")
+    write_file("out/lund.csv", bare_header.trim())
+    expect run_command("{tally_demo} --out out/.") == run_command(tally_sample)
+    for name in ["berg.csv", "lund.csv"] {
+      expect read_file("out/{name}") == read_file("haulers/{name}")
+      expect read_file("out/{name}") is some(text) and text.lines().size == 1 + 4
+    }
+  })
+}
+
 test "a folder that can't be written gives exit code 3" with scenarios {
   with_tool(() => {
     result = run_command("tally mon --mill mill.csv --out tue")
