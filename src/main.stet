@@ -420,8 +420,8 @@ fn save_hauler_files(folder: Path, files: [HaulerFile], inputs: [cli.File]) {
   }
 
   // Nor until the folder has been locked, and then found to have nothing to lose or left over.
-  claim before may_replace(_) { io.lock returned _ }
-  claim before left_over_problems(_, _) { io.lock returned _ }
+  claim before obstacles(_, _, _) { io.Folder.lock returned _ }
+  claim before left_over_problems(_, _) { io.Folder.lock returned _ }
   claim before io.save(_, _, _) {
     (every file in files { was_found_replaceable(path_of(file, folder)) })
       and last left_over_problems(checked, written) returned problems
@@ -431,13 +431,19 @@ fn save_hauler_files(folder: Path, files: [HaulerFile], inputs: [cli.File]) {
   }
 
   claim if fails Failure(_) { io.save never called }
-  claim never uses files except [files.read, io.make_folders, io.lock, io.save]
+  claim never uses files except [
+    files.read,
+    io.make_folders,
+    io.Folder.open_to_edit,
+    io.Folder.lock,
+    io.save,
+  ]
 
   io.make_folders(folder)
 
   // Without this, two runs at once could leave the haulers with files from different tallies, or
   // each miss the files that the other leaves over.
-  _lock = io.lock("{folder}/")
+  _lock = io.Folder.open_to_edit(folder).lock()
   problems = obstacles(folder, files, inputs) + left_over_problems(folder, files)
   if not problems.is_empty() { fail Failure.bad_input(problems.join("; ")) }
   for file in files { io.save(path_of(file, folder), file.contents()) }

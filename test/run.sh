@@ -44,6 +44,11 @@ expect_exit 1 "$PROGRAM" tally demo/early.stem demo/late.stem --mill demo/mill.c
 expect_text out 'Total                               1111  156.811      6'
 expect_text out 'Left out of the loads: 1 log'
 
+# A new folder may be spelled with /. at its end.
+expect_exit 1 "$PROGRAM" tally demo/early.stem demo/late.stem --mill demo/mill.csv \
+  --pickups pickups.csv --out dotted/.
+diff -r demo/haulers dotted
+
 tally_again() {
   expect_exit "$1" "$PROGRAM" tally demo/early.stem --mill demo/mill.csv --out demo/haulers
 }
