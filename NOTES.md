@@ -1,10 +1,7 @@
 # Notes
 
 ## Open questions
-- **Should `--landing` narrow the haulers' files too?** The ticket says that the tally covers only
-  the landings named, but doesn't mention these files. A narrowed file would replace the full one,
-  and drop the hauler's piles at other landings, against rule 6. So with `--out` they stay whole. A
-  run can then exit with 0 though a pile in them has a left-out log or a problem that isn't shown.
+None.
 
 ## Rules that must always hold
 1. Each log is counted once, even when a later file repeats earlier trees.

@@ -23,6 +23,9 @@ Build it with `stet build`, which writes tmp/main. Then:
 Only `--pickups` and `--landing` may be repeated. A second `--mill`, `--out`, `--trees` or `--seed`
 stops the run with 2, even if it has the same value.
 
+An input can't be reached through a link that leads out of the `--out` folder. Name it by its real
+path.
+
 The tally above prints:
 
     Landing      Grade          Hauler  Logs       m³  Loads  Last load m³
@@ -108,10 +111,15 @@ that it has. Each may be a typing slip that hides wood, so it gives exit code 1.
 | more hauled than cut | The sum for what's waiting went below zero |
 | gap far below zero | Gap is below zero by more than 1 m³, and also by more than a tenth of Cut, going by the figures as shown |
 
-**Two limits:**
+**Limits:**
 - An emptying hides wood if its date is too late, or if cut wood hadn't yet reached the landing. Only
   Gap shows that. Times are taken as given, and never compared with today's date.
+- A Gap that's less far below zero, or is above zero, is never a problem, so a wrong date can still
+  go unnoticed.
 - The stem files and the lists of pickups have to cover the same period.
+- A changed table also regrades wood that has been hauled.
+- A truck that loads from two piles needs two waybills, such as 1041a and 1041b.
+- A ditto mark (`"`) in a list opens a quotation, and can swallow rows.
 
 ## One landing at a time
 
@@ -166,8 +174,8 @@ has. So with `--out`, a file directly in the folder is *left over* if all of the
 remove them, and run it again. It never changes or deletes one itself. A `.csv` file that has to be
 checked but can't be read stops the run in the same way. Other files and folders are ignored.
 
-**A file whose header has been changed isn't recognized,** even if a spreadsheet only put quotes or
-semicolons in it.
+**A file whose header has been changed isn't recognized as left over,** even if a spreadsheet only put
+quotes or semicolons in it.
 
 ## The mill's table
 
@@ -292,7 +300,8 @@ How the rest is tested:
   compared with the model's. Examples cover links, unreadable files and a disk that ignores case.
 - Volumes are compared with textbook shapes, and with thin slices that use the real π.
 - Reading the table and the lists of pickups, and skipping their empty rows, the command line,
-  the error messages, and the `tree` and `sample` commands.
+  the error messages, and the `tree` and `sample` commands. So it's only tested that a repeated option
+  is refused (15).
 - Two runs that write to one folder at once, and a crash or a failing disk during a save.
 - Very many calibrations, landings, trees, pickups or rows of the table are read quickly, in several
   orders.
