@@ -460,11 +460,7 @@ fn obstacles(folder: Path, files: [HaulerFile], inputs: [cli.File]) -> List<Text
   }
 
   var problems = List<Text>()
-  for done, file in files {
-    invariant if problems.is_empty() {
-      every earlier in files[..done] { was_found_free(path_of(earlier, folder), inputs) }
-    }
-
+  for file in files {
     obstacle = obstacle_at(path_of(file, folder), inputs) catch e { some(e.unquoted()) }
     if obstacle is some(reason) { problems.push("{reason}, so move or remove it") }
   }
