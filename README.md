@@ -114,8 +114,8 @@ that it has. Each may be a typing slip that hides wood, so it gives exit code 1.
 **Limits:**
 - An emptying hides wood if its date is too late, or if cut wood hadn't yet reached the landing. Only
   Gap shows that. Times are taken as given, and never compared with today's date.
-- A Gap that's less far below zero, or is above zero, is never a problem, so a wrong date can still
-  go unnoticed.
+- A Gap that's less far below zero, or is above zero, is never a problem by itself, so a wrong date
+  can still go unnoticed.
 - The stem files and the lists of pickups have to cover the same period.
 - A changed table also regrades wood that has been hauled.
 - A truck that loads from two piles needs two waybills, such as 1041a and 1041b.
