@@ -1,13 +1,14 @@
-// The command line, the three commands and all of the program's writing.
+// The command line and its three commands. inputs.stet reads their files, and out_folder.stet saves
+// what they make.
 import cli
 import io
 import system
-import unicode
 import ./failure { Failure }
 import ./harvest { Harvest }
-import ./haulers { HaulerFile }
+import ./haulers
 import ./inputs { read_harvest, read_mill, read_pickups }
 import ./listing { Listing }
+import ./out_folder { save_hauler_files, save_sample }
 import ./report
 import ./sample
 import ./stem_file
@@ -251,224 +252,6 @@ fn run_sample(options: SampleOptions) -> u8 {
 
   print("Wrote {files.map(((name, _)) => name).join(", ")}\n")
   0
-}
-
-// This never replaces a file, since the folder may have a real mill.csv.
-fn save_sample(folder: Path, files: [(Text, List<u8>)]) {
-  claim never uses files except [files.read, io.make_folders, io.save_new]
-
-  for (name, _) in files {
-    if io.exists("{folder}/{name}") { fail io.error("{folder}/{name}", :exists) }
-  }
-
-  io.make_folders(folder)
-  for (name, contents) in files { io.save_new("{folder}/{name}", contents) }
-}
-
-fn path_in(folder: Path, name: Str) -> Path { "{folder}/{name}" }
-fn path_of(file: HaulerFile, folder: Path) -> Path { path_in(folder, file.name()) }
-
-spec fn was_told_apart(output: Path, input: cli.File) -> Bool {
-  any io.is_same_file(a, b) returned false { a == output and b == input.path() }
-}
-
-spec fn was_found_replaceable(path: Path) -> Bool {
-  any io.stat_no_follow(seen) returned found {
-    seen == path
-      and if found is some(stat) {
-        stat.kind == :file and any may_replace(read) returned true { read == path }
-      }
-  }
-}
-
-fn save_hauler_files(folder: Path, files: [HaulerFile], inputs: [cli.File]) {
-  // Each file is saved under its own name, and nothing else is written.
-  claim before io.save(path, contents, _) {
-    any file in files {
-      path == path_of(file, folder) and contents == file.contents()
-    }
-  }
-
-  claim if succeeds {
-    every file in files {
-      any io.save(path, contents, _) returned _ {
-        path == path_of(file, folder) and contents == file.contents()
-      }
-    }
-  }
-
-  // No file is saved until it has been found to be none of the inputs.
-  claim before io.save(path, _, _) {
-    every input in inputs { was_told_apart(path, input) }
-  }
-
-  // Nor until the folder has been locked, and then found to have nothing to lose or left over.
-  claim before obstacles(_, _, _) { io.Folder.lock returned _ }
-  claim before left_over_problems(_, _) { io.Folder.lock returned _ }
-  claim before io.save(_, _, _) {
-    (every file in files { was_found_replaceable(path_of(file, folder)) })
-      and last left_over_problems(checked, written) returned problems
-      and problems.is_empty()
-      and checked == folder
-      and written == files
-  }
-
-  claim if fails Failure(_) { io.save never called }
-  claim never uses files except [
-    files.read,
-    io.make_folders,
-    io.Folder.open_to_edit,
-    io.Folder.lock,
-    io.save,
-  ]
-
-  io.make_folders(folder)
-
-  // Without this, two runs at once could leave the haulers with files from different tallies, or
-  // each miss the files that the other leaves over.
-  _lock = io.Folder.open_to_edit(folder).lock()
-  problems = obstacles(folder, files, inputs) + left_over_problems(folder, files)
-  if not problems.is_empty() { fail Failure.bad_input(problems.join("; ")) }
-  for file in files { io.save(path_of(file, folder), file.contents()) }
-}
-
-spec fn was_found_free(path: Path, inputs: [cli.File]) -> Bool {
-  was_found_replaceable(path) and every input in inputs { was_told_apart(path, input) }
-}
-
-// Returns a message for each thing that saving these files would replace, but mustn't.
-fn obstacles(folder: Path, files: [HaulerFile], inputs: [cli.File]) -> List<Text> {
-  claim if result.is_empty() {
-    every file in files { was_found_free(path_of(file, folder), inputs) }
-  }
-
-  var problems = List<Text>()
-  for file in files {
-    obstacle = obstacle_at(path_of(file, folder), inputs) catch e { some(e.unquoted()) }
-    if obstacle is some(reason) { problems.push("{reason}, so move or remove it") }
-  }
-
-  problems
-}
-
-fn obstacle_at(path: Path, inputs: [cli.File]) -> Text? {
-  claim if succeeds and result is none { was_found_free(path, inputs) }
-
-  found = io.stat_no_follow(path)
-  if found is some(stat) and stat.kind != :file {
-    return "{path.display()}: it isn't an ordinary file"
-  }
-
-  for input in inputs {
-    if io.is_same_file(path, input.path()) {
-      return "{input.text()}: a hauler's file would overwrite this input"
-    }
-  }
-
-  if found is none or may_replace(path) { return none }
-  "{path.display()}: it isn't a hauler's file"
-}
-
-fn may_replace(path: Path) -> Bool {
-  claim never uses files except [files.read]
-  claim every contents: List<u8> {
-    if succeeds and io.holds(path.display(), contents) {
-      result == (contents.is_empty() or haulers.begins_with_header(contents))
-    }
-  }
-
-  start = read_start(io.open(path))
-  start.is_empty() or haulers.after_header(start) is not none
-}
-
-// Reads enough to tell a hauler's file by. Any other file may be huge.
-fn read_start(file: io.File) -> List<u8> {
-  file.read_exact(0, min(file.size(), haulers.max_header_bytes)) else fail file.error(:changed)
-}
-
-spec fn was_cleared(folder: Path, name: Str) -> Bool {
-  any has_piles(parent, checked) returned false { parent == folder and checked == name }
-}
-
-// Returns messages about the files that would still list piles once these have been saved, or may.
-fn left_over_problems(folder: Path, files: [HaulerFile]) -> List<Text> {
-  claim if result.is_empty() {
-    last names_kept(listed, written) returned kept
-      and listed == folder
-      and written == files
-      and every name in kept {
-        if name.ends_with(".csv") { was_cleared(folder, name) }
-      }
-  }
-
-  names = names_kept(folder, files) catch e { return [e.unquoted()] }
-  var left_over = List<Text>(), problems = List<Text>()
-  for done, name in names {
-    invariant if left_over.is_empty() and problems.is_empty() {
-      every earlier in names[..done] {
-        if earlier.ends_with(".csv") { was_cleared(folder, earlier) }
-      }
-    }
-
-    if not name.ends_with(".csv") { continue }
-    is_left_over = has_piles(folder, name) catch e {
-      problems.push("can't tell whether a file is left over: {e.unquoted()}")
-      continue
-    }
-
-    if is_left_over { left_over.push(name) }
-  }
-
-  if not left_over.is_empty() {
-    advice = "haulers' files are left over in the --out folder, so move or remove them"
-    problems.push("{advice}: {left_over.join(", ")}")
-  }
-
-  problems
-}
-
-spec fn is_replaced(folder: Path, name: Str, files: [HaulerFile]) -> Bool {
-  any file in files {
-    file.name() == name or any io.is_same_file(a, b) returned true {
-      a == path_in(folder, name) and b == path_of(file, folder)
-    }
-  }
-}
-
-// Returns the names in the folder that saving these files wouldn't replace, in order.
-fn names_kept(folder: Path, files: [HaulerFile]) -> List<Text> {
-  claim if succeeds {
-    last io.list_names(path) returned listed
-      and path == folder
-      and every name in listed { result.has(name) or is_replaced(folder, name, files) }
-  }
-
-  names = io.list_names(folder)
-  written = Set.of(files.map(file => file.name()))
-
-  // A disk that ignores case may list one of these files under another spelling.
-  unlisted = written.difference(Set.of(names))
-  spellings = Map.of(unlisted.keys(), name => (unicode.name_key(name), name))
-  var kept = List<Text>()
-  for done, name in names {
-    invariant every earlier in names[..done] {
-      kept.has(earlier) or is_replaced(folder, earlier, files)
-    }
-
-    is_respelled = spellings.get(unicode.name_key(name)) is some(spelling)
-      and io.is_same_file(path_in(folder, name), path_in(folder, spelling))
-    if not written.has(name) and not is_respelled { kept.push(name) }
-  }
-
-  kept
-}
-
-fn has_piles(folder: Path, name: Str) -> Bool {
-  path = path_in(folder, name)
-  if io.stat(path) is some(stat) and stat.kind != :file { return false }
-
-  file = io.open(path)
-  haulers.after_header(read_start(file)) is not none and haulers.lists_piles(file.read_all())
 }
 
 fn print(text: Str) {
