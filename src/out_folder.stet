@@ -1,4 +1,8 @@
 // Saves files in the --out folder, which is the only place where the program writes.
+//
+// The haulers' files are saved only if two checks find no reason to refuse. `check_replaced` looks
+// at each path that would be saved to, for anything that would be lost. `check_kept` looks at each
+// path that would stay, for an old hauler's file that would go on sending trucks.
 import cli
 import io
 import unicode
@@ -7,19 +11,6 @@ import ./haulers { HaulerFile }
 
 fn path_in(folder: Path, name: Str) -> Path { "{folder}/{name}" }
 fn path_of(file: HaulerFile, folder: Path) -> Path { path_in(folder, file.name()) }
-
-spec fn was_told_apart(output: Path, input: cli.File) -> Bool {
-  any io.is_same_file(a, b) returned false { a == output and b == input.path() }
-}
-
-spec fn was_found_replaceable(path: Path) -> Bool {
-  any io.stat_no_follow(seen) returned found {
-    seen == path
-      and if found is some(stat) {
-        stat.kind == :file and any may_replace(read) returned true { read == path }
-      }
-  }
-}
 
 pub fn save_hauler_files(folder: Path, files: [HaulerFile], inputs: [cli.File]) {
   // Each file is saved under its own name, and nothing else is written.
@@ -38,17 +29,15 @@ pub fn save_hauler_files(folder: Path, files: [HaulerFile], inputs: [cli.File]) 
   }
 
   // No file is saved until it has been found to be none of the inputs.
-  claim before io.save(path, _, _) {
-    every input in inputs { was_told_apart(path, input) }
-  }
+  claim before io.save(path, _, _) { found_no_input(path, inputs) }
 
   // Nor until the folder has been locked, and then found to have nothing to lose or left over.
-  claim before obstacles(_, _, _) { io.Folder.lock returned _ }
-  claim before left_over_problems(_, _) { io.Folder.lock returned _ }
+  claim before check_replaced(_, _, _) { io.Folder.lock returned _ }
+  claim before check_kept(_, _) { io.Folder.lock returned _ }
   claim before io.save(_, _, _) {
-    (every file in files { was_found_replaceable(path_of(file, folder)) })
-      and last left_over_problems(checked, written) returned problems
-      and problems.is_empty()
+    (every file in files { found_nothing_to_lose(path_of(file, folder)) })
+      and last check_kept(checked, written) returned refusals
+      and refusals.is_empty()
       and checked == folder
       and written == files
   }
@@ -67,32 +56,50 @@ pub fn save_hauler_files(folder: Path, files: [HaulerFile], inputs: [cli.File]) 
   // Without this, two runs at once could leave the haulers with files from different tallies, or
   // each miss the files that the other leaves over.
   _lock = io.Folder.open_to_edit(folder).lock()
-  problems = obstacles(folder, files, inputs) + left_over_problems(folder, files)
-  if not problems.is_empty() { fail Failure.bad_input(problems.join("; ")) }
+  refusals = check_replaced(folder, files, inputs) + check_kept(folder, files)
+  if not refusals.is_empty() { fail Failure.bad_input(refusals.join("; ")) }
   for file in files { io.save(path_of(file, folder), file.contents()) }
 }
 
-spec fn was_found_free(path: Path, inputs: [cli.File]) -> Bool {
-  was_found_replaceable(path) and every input in inputs { was_told_apart(path, input) }
+// The system has said that the path is none of these inputs.
+spec fn found_no_input(path: Path, inputs: [cli.File]) -> Bool {
+  every input in inputs {
+    any io.is_same_file(a, b) returned false { a == path and b == input.path() }
+  }
 }
 
-// Returns a message for each thing that saving these files would replace, but mustn't.
-fn obstacles(folder: Path, files: [HaulerFile], inputs: [cli.File]) -> List<Text> {
+// The path had nothing at it, or an ordinary file that may be replaced.
+spec fn found_nothing_to_lose(path: Path) -> Bool {
+  any io.stat_no_follow(seen) returned found {
+    seen == path
+      and if found is some(stat) {
+        stat.kind == :file and any may_replace(checked) returned true { checked == path }
+      }
+  }
+}
+
+// Returns a refusal for each thing that saving these files would replace, but mustn't.
+fn check_replaced(folder: Path, files: [HaulerFile], inputs: [cli.File]) -> List<Text> {
   claim if result.is_empty() {
-    every file in files { was_found_free(path_of(file, folder), inputs) }
+    every file in files {
+      found_no_input(path_of(file, folder), inputs) and found_nothing_to_lose(path_of(file, folder))
+    }
   }
 
-  var problems = List<Text>()
+  var refusals = List<Text>()
   for file in files {
     obstacle = obstacle_at(path_of(file, folder), inputs) catch e { some(e.unquoted()) }
-    if obstacle is some(reason) { problems.push("{reason}, so move or remove it") }
+    if obstacle is some(reason) { refusals.push("{reason}, so move or remove it") }
   }
 
-  problems
+  refusals
 }
 
+// Returns what's in the way of saving a hauler's file here, if anything is.
 fn obstacle_at(path: Path, inputs: [cli.File]) -> Text? {
-  claim if succeeds and result is none { was_found_free(path, inputs) }
+  claim if succeeds and result is none {
+    found_no_input(path, inputs) and found_nothing_to_lose(path)
+  }
 
   found = io.stat_no_follow(path)
   if found is some(stat) and stat.kind != :file {
@@ -109,6 +116,7 @@ fn obstacle_at(path: Path, inputs: [cli.File]) -> Text? {
   "{path.display()}: it isn't a hauler's file"
 }
 
+// Only an empty file or a hauler's file may be replaced.
 fn may_replace(path: Path) -> Bool {
   claim never uses files except [files.read]
   claim every contents: List<u8> {
@@ -121,38 +129,34 @@ fn may_replace(path: Path) -> Bool {
   start.is_empty() or haulers.after_header(start) is not none
 }
 
-// Reads enough to tell a hauler's file by. Any other file may be huge.
-fn read_start(file: io.File) -> List<u8> {
-  file.read_exact(0, min(file.size(), haulers.max_header_bytes)) else fail file.error(:changed)
+spec fn found_no_piles(path: Path) -> Bool {
+  any has_piles(checked) returned false { checked == path }
 }
 
-spec fn was_cleared(folder: Path, name: Str) -> Bool {
-  any has_piles(parent, checked) returned false { parent == folder and checked == name }
-}
-
-// Returns messages about the files that would still list piles once these have been saved, or may.
-fn left_over_problems(folder: Path, files: [HaulerFile]) -> List<Text> {
+// Returns refusals for the other files that would still list piles once these have been saved, and
+// for any that can't be read to find out.
+fn check_kept(folder: Path, files: [HaulerFile]) -> List<Text> {
   claim if result.is_empty() {
     last names_kept(listed, written) returned kept
       and listed == folder
       and written == files
       and every name in kept {
-        if name.ends_with(".csv") { was_cleared(folder, name) }
+        if name.ends_with(".csv") { found_no_piles(path_in(folder, name)) }
       }
   }
 
   names = names_kept(folder, files) catch e { return [e.unquoted()] }
-  var left_over = List<Text>(), problems = List<Text>()
+  var left_over = List<Text>(), refusals = List<Text>()
   for done, name in names {
-    invariant if left_over.is_empty() and problems.is_empty() {
+    invariant if left_over.is_empty() and refusals.is_empty() {
       every earlier in names[..done] {
-        if earlier.ends_with(".csv") { was_cleared(folder, earlier) }
+        if earlier.ends_with(".csv") { found_no_piles(path_in(folder, earlier)) }
       }
     }
 
     if not name.ends_with(".csv") { continue }
-    is_left_over = has_piles(folder, name) catch e {
-      problems.push("can't tell whether a file is left over: {e.unquoted()}")
+    is_left_over = has_piles(path_in(folder, name)) catch e {
+      refusals.push("can't tell whether a file is left over: {e.unquoted()}")
       continue
     }
 
@@ -161,12 +165,13 @@ fn left_over_problems(folder: Path, files: [HaulerFile]) -> List<Text> {
 
   if not left_over.is_empty() {
     advice = "haulers' files are left over in the --out folder, so move or remove them"
-    problems.push("{advice}: {left_over.join(", ")}")
+    refusals.push("{advice}: {left_over.join(", ")}")
   }
 
-  problems
+  refusals
 }
 
+// One of these files is saved under this name, or under one that the disk takes for it.
 spec fn is_replaced(folder: Path, name: Str, files: [HaulerFile]) -> Bool {
   any file in files {
     file.name() == name or any io.is_same_file(a, b) returned true {
@@ -203,12 +208,17 @@ fn names_kept(folder: Path, files: [HaulerFile]) -> List<Text> {
   kept
 }
 
-fn has_piles(folder: Path, name: Str) -> Bool {
-  path = path_in(folder, name)
+// Whether the path leads to a hauler's file that lists any pile.
+fn has_piles(path: Path) -> Bool {
   if io.stat(path) is some(stat) and stat.kind != :file { return false }
 
   file = io.open(path)
   haulers.after_header(read_start(file)) is not none and haulers.lists_piles(file.read_all())
+}
+
+// Reads enough to tell a hauler's file by. Any other file may be huge.
+fn read_start(file: io.File) -> List<u8> {
+  file.read_exact(0, min(file.size(), haulers.max_header_bytes)) else fail file.error(:changed)
 }
 
 // This never replaces a file, since the folder may have a real mill.csv.
@@ -216,9 +226,10 @@ pub fn save_sample(folder: Path, files: [(Text, List<u8>)]) {
   claim never uses files except [files.read, io.make_folders, io.save_new]
 
   for (name, _) in files {
-    if io.exists("{folder}/{name}") { fail io.error("{folder}/{name}", :exists) }
+    path = path_in(folder, name)
+    if io.exists(path) { fail io.error(path, :exists) }
   }
 
   io.make_folders(folder)
-  for (name, contents) in files { io.save_new("{folder}/{name}", contents) }
+  for (name, contents) in files { io.save_new(path_in(folder, name), contents) }
 }
