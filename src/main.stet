@@ -4,17 +4,19 @@ import cli
 import io
 import system
 import ./failure { Failure }
-import ./harvest { Harvest }
+import ./harvest { Harvest, TreeId }
 import ./haulers
 import ./inputs { read_harvest, read_mill, read_pickups }
 import ./listing { Listing }
+import ./mill { Mill }
 import ./out_folder { save_hauler_files, save_sample }
+import ./pickups { Pickups }
 import ./report
 import ./sample
 import ./stem_file
 import ./stems { TreeNumber }
 import ./stock { Stock }
-import ./tally { Tally }
+import ./tally { LeftOut, Tally }
 import ./tree_view
 
 // Works out the log piles and truckloads at each landing, from a harvester's stem files.
@@ -99,98 +101,47 @@ fn run(command: Command) -> u8 {
 }
 
 fn run_tally(files: StemFiles, options: TallyOptions) -> u8 {
-  // One tally is made, of the files, the table and the pickups that were named, and it's what is
-  // printed and saved.
+  // Counting. One tally is made, of the files, the table and the pickups that were named.
   claim tally.count.calls.size <= 1
-  claim before tally.count(merged, table, _) {
-    (last read_harvest(names) returned read and names == files and identical(read, merged))
-      and last read_mill(name) returned rows
-      and name == options.mill
-      and rows == table
-  }
+  claim before tally.count(merged, table, taken) { were_read(merged, table, taken, files, options) }
 
-  claim before tally.count(_, _, taken) {
-    last read_pickups(names) returned read and names == options.pickups and identical(read, taken)
-  }
-
+  // Pickups. They're taken off that tally once, and only if each named landing has a tree.
   claim Stock.new.calls.size <= 1
-  claim before Stock.new(made, taken) {
-    last tally.count(_, _, used) returned counts
-      and identical(counts, made)
-      and identical(used, taken)
-  }
+  claim before Stock.new(counts, taken) { was_counted_with(counts, taken) }
+  claim before Stock.new(counts, _) { has_trees_at(counts, options.landings) }
 
-  claim before haulers.files(made, table) {
-    (last Stock.new returned left and identical(left, made))
-      and last tally.count(_, used, _) returned _
-      and used == table
-  }
-
-  claim before save_hauler_files(path, saved, kept) {
+  // Saving. The haulers' files are made from the whole stock, and nothing else is written.
+  claim before haulers.files(whole, table) { is_the_stock(whole) and is_the_table(table) }
+  claim before save_hauler_files(folder, saved, spared) {
     options.out is some(out)
-      and path == out.path()
-      and last haulers.files returned made
-      and made == saved
-      and kept == files + [options.mill] + options.pickups
+      and folder == out.path()
+      and (last haulers.files returned made and made == saved)
+      and spared == files + [options.mill] + options.pickups
   }
 
   claim never uses files except [files.read, save_hauler_files]
 
+  // Printing. The report is of that same tally and stock, at the named landings.
   claim Listing.new.calls.size <= 1
-  claim before Listing.new(made, whole, names) {
-    names == options.landings
-      and (last tally.count returned counts and identical(counts, made))
-      and last Stock.new returned left
-      and identical(left, whole)
+  claim before Listing.new(counts, whole, names) {
+    is_the_tally(counts) and is_the_stock(whole) and names == options.landings
   }
 
   claim before print(text) {
     last Listing.new returned shown and text == report.text(shown)
   }
 
+  // Ending. A run that finishes has printed and saved, and one that's refused has done neither.
   claim if succeeds {
     print returned _ and (options.out is none or save_hauler_files returned _)
   }
 
-  claim if succeeds {
-    last Listing.new returned shown
-      and result
-        == if shown.left_out.is_empty()
-            and shown.revised.is_empty()
-            and shown.stock.account.values().all(row => row.problem is none) {
-              0
-            } else {
-              1
-            }
-  }
-
-  claim if succeeds and options.landings.is_empty() {
-    last tally.count returned counts
-      and last Stock.new returned left
-      and result
-        == if counts.left_out.is_empty()
-            and counts.revised.is_empty()
-            and left.account.values().all(row => row.problem is none) {
-              0
-            } else {
-              1
-            }
-  }
-
-  // It goes on only if each named landing has a tree.
-  claim before Stock.new(made, _) {
-    every name in options.landings { made.landings.has(name) }
-  }
-
-  // A run that's refused has saved and printed nothing.
   claim if fails Failure.bad_input(_) { io.save never called and print never called }
 
-  // No wood drops out unannounced: with 0, every copy of a tree is the same as the one counted.
-  claim if succeeds and result == 0 {
-    last read_harvest returned merged and every mention in merged.mentions {
-      merged.entries.get(mention.stem.id()) is some(entry) and entry.stem == mention.stem
-    }
-  }
+  // The exit code goes by what's listed, which is everything unless landings are named.
+  claim if succeeds { is_code_for_listing(result) }
+  claim if succeeds and options.landings.is_empty() { is_code_for_whole_tally(result) }
+  claim if succeeds and result == 0 { every_copy_agrees() }
 
   grades = read_mill(options.mill)
   picked_up = read_pickups(options.pickups)
@@ -212,8 +163,65 @@ fn run_tally(files: StemFiles, options: TallyOptions) -> u8 {
   if listed.is_all_well() { 0 } else { needs_attention_code }
 }
 
+// These are the terms of run_tally's claims. Most say that a value came from an earlier step.
+spec fn were_read(
+  merged: Harvest,
+  table: Mill,
+  taken: Pickups,
+  files: StemFiles,
+  options: TallyOptions,
+) -> Bool {
+  (last read_harvest(names) returned trees and names == files and identical(trees, merged))
+    and (last read_mill(name) returned rows and name == options.mill and rows == table)
+    and (last read_pickups(lists) returned held
+      and lists == options.pickups
+      and identical(held, taken))
+}
+
+spec fn was_counted_with(counts: Tally, taken: Pickups) -> Bool {
+  is_the_tally(counts) and last tally.count(_, _, used) returned _ and identical(used, taken)
+}
+
+spec fn is_the_table(table: Mill) -> Bool {
+  last tally.count(_, used, _) returned _ and used == table
+}
+
+spec fn is_the_tally(counts: Tally) -> Bool {
+  last tally.count returned made and identical(made, counts)
+}
+
+spec fn is_the_stock(whole: Stock) -> Bool {
+  last Stock.new returned made and identical(made, whole)
+}
+
+spec fn is_code_for_listing(code: u8) -> Bool {
+  last Listing.new returned shown and code == code_for(shown.left_out, shown.revised, shown.stock)
+}
+
+spec fn is_code_for_whole_tally(code: u8) -> Bool {
+  last tally.count returned counts
+    and last Stock.new returned whole
+    and code == code_for(counts.left_out, counts.revised, whole)
+}
+
+spec fn code_for(left_out: [LeftOut], revised: [TreeId], waiting: Stock) -> u8 {
+  has_no_problem = waiting.account.values().all(row => row.problem is none)
+  if left_out.is_empty() and revised.is_empty() and has_no_problem { 0 } else { 1 }
+}
+
+// No wood drops out unannounced: every copy of a tree is the same as the one that's counted.
+spec fn every_copy_agrees() -> Bool {
+  last read_harvest returned merged and every mention in merged.mentions {
+    merged.entries.get(mention.stem.id()) is some(entry) and entry.stem == mention.stem
+  }
+}
+
+spec fn has_trees_at(counts: Tally, names: [Text]) -> Bool {
+  every name in names { counts.landings.has(name) }
+}
+
 fn refuse_unknown_landings(names: [Text], counted: Tally) {
-  claim succeeds == every name in names { counted.landings.has(name) }
+  claim succeeds == has_trees_at(counted, names)
   claim if fails { fails Failure.bad_input(_) }
 
   unknown = Set.of(names).difference(counted.landings)
