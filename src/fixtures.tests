@@ -1,4 +1,5 @@
-// Small trees, files and pickups that several modules' tests share.
+// Small trees, files, harvests and pickups that several modules' tests share.
+import ./harvest { Harvest }
 import ./pickups { Pickup, PickupLiters, Pickups, PileName, Second, Waybill }
 import ./stems { Calibration, Cut, Cuts, MachineId, Name, PerMille, Reading, Scale, Site }
 import ./stems { StemFile, Time, Tree, TreeNumber }
@@ -22,6 +23,12 @@ pub fn file_of(
   landing: Name = "Bridge",
 ) -> StemFile {
   StemFile { machine, saved, calibrations, sites: [Site { name: "Ridge", landing, trees }] }
+}
+
+pub fn harvest_of(files: [StemFile]) -> Harvest {
+  var merged = Harvest.new()
+  for file in files { merged.add_file(file) }
+  merged
 }
 
 pub const table_header =

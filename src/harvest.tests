@@ -1,11 +1,5 @@
-import ./fixtures { calibration, cut, file_of, pole }
+import ./fixtures { calibration, cut, file_of, harvest_of, pole }
 import ./stems { Site }
-
-fn merged(files: [StemFile]) -> Harvest {
-  var harvest = Harvest.new()
-  for file in files { harvest.add_file(file) }
-  harvest
-}
 
 fn Harvest.entry(self, machine: MachineId, number: TreeNumber) -> Entry {
   @entries[TreeId { machine, number }]
@@ -13,7 +7,7 @@ fn Harvest.entry(self, machine: MachineId, number: TreeNumber) -> Entry {
 
 test "a repeated tree is held once, and another machine's tree with its number is another tree" {
   (first, second) = (pole(1, 10, [cut(0, 400)]), pole(2, 20, []))
-  harvest = merged([
+  harvest = harvest_of([
     file_of([first]),
     file_of([first, second, second], saved: 2000),
     file_of([first], machine: 2),
@@ -26,19 +20,20 @@ test "a repeated tree is held once, and another machine's tree with its number i
 test "the copy that was saved last is kept, in either order" {
   earlier = file_of([pole(1, 10, [cut(0, 400)])], saved: 1000)
   later = file_of([pole(1, 10, [cut(0, 400), cut(400, 800)])], saved: 2000, landing: "Gate")
-  entry = merged(if each(true, false) { [earlier, later] } else { [later, earlier] }).entry(1, 1)
+  entry =
+    harvest_of(if each(true, false) { [earlier, later] } else { [later, earlier] }).entry(1, 1)
   expect entry.stem.tree.cuts.size == 2
   expect entry.stem.landing == "Gate"
   expect entry.is_revised
 }
 
 test "of two copies that were saved in the same second, the one added last is kept" {
-  harvest = merged([file_of([pole(1, 10, [cut(0, 400)])]), file_of([pole(1, 10, [])])])
+  harvest = harvest_of([file_of([pole(1, 10, [cut(0, 400)])]), file_of([pole(1, 10, [])])])
   expect harvest.entry(1, 1).stem.tree.cuts.is_empty()
 }
 
 test "a calibration reaches later trees in other files, but no earlier tree and no other machine" {
-  harvest = merged([
+  harvest = harvest_of([
     file_of([pole(1, 10, []), pole(2, 30, [])], saved: 2000),
     file_of([], [calibration(20, 1100)]),
     file_of([pole(2, 30, [])], machine: 2),
@@ -50,7 +45,7 @@ test "a calibration reaches later trees in other files, but no earlier tree and 
 }
 
 test "calibrations that contradict each other are refused" {
-  expect merged([
+  expect harvest_of([
     file_of([], [calibration(20, 1100)]),
     file_of([], [calibration(20, 900)]),
   ]) fails Contradiction { machine: 1, at: 20 }
@@ -58,6 +53,6 @@ test "calibrations that contradict each other are refused" {
 
 test "reading a file again adds no tree and changes none" (sites: List<Site>, made: Calibration) {
   file = StemFile { machine: 1, saved: 1000, calibrations: [made], sites }
-  (once, twice) = (merged([file]), merged([file, file]))
+  (once, twice) = (harvest_of([file]), harvest_of([file, file]))
   expect (twice.entries, twice.histories) == (once.entries, once.histories)
 }

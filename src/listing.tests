@@ -1,14 +1,15 @@
-import ./fixtures { cut, file_of, pickup, pickups_of, pole, small_table }
-import ./harvest { Harvest }
+import ./fixtures { cut, file_of, harvest_of, pickup, pickups_of, pole, small_table }
 import ./pickups { Pickup, PileName }
 import ./mill
 
 // Bridge has a sawlog. Gate has a sawlog and a faulty log. Ford's only tree has no logs.
 fn listing_for(landings: List<Text>, picked_from: List<Text> = []) -> Listing {
-  var merged = Harvest.new()
-  merged.add_file(file_of([pole(1, 10, [cut(0, 400)])]))
-  merged.add_file(file_of([pole(2, 10, [cut(0, 400), cut(700, 1001)])], landing: "Gate"))
-  merged.add_file(file_of([pole(3, 10, [])], landing: "Ford"))
+  merged = harvest_of([
+    file_of([pole(1, 10, [cut(0, 400)])]),
+    file_of([pole(2, 10, [cut(0, 400), cut(700, 1001)])], landing: "Gate"),
+    file_of([pole(3, 10, [])], landing: "Ford"),
+  ])
+
   held = pickups_of(picked_from.map(landing => Pickup {
     ..pickup(20, 1),
     pile: PileName { landing, grade: "saw" },

@@ -2,7 +2,7 @@
 // from bytes to piles, and main.tests compares it with what's printed and saved.
 import random
 import ./drawn { Job, TableRow, Trip }
-import ./harvest { Harvest }
+import ./fixtures { harvest_of }
 import ./listing { Listing }
 import ./mill
 import ./pickups { Pickups }
@@ -316,8 +316,7 @@ pub fn obstacle_at(path: Str, disk: Map<Text, List<u8>>) -> Text? {
 }
 
 fn tally_of(files: [StemFile], rows: [TableRow]) -> Tally {
-  var merged = Harvest.new()
-  for file in files { merged.add_file(stem_file.decode(stem_file.encode(file))) }
+  merged = harvest_of(files.map(file => stem_file.decode(stem_file.encode(file))))
   tally.count(merged, mill.parse(drawn.table_text(rows)), Pickups.new())
 }
 

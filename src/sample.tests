@@ -1,4 +1,4 @@
-import ./harvest { Harvest }
+import ./fixtures { harvest_of }
 import ./mill
 import ./pickups { Pickups }
 import ./tally
@@ -10,12 +10,9 @@ test "any sample has repeats and both kinds of fault, and each tree is counted o
   seed: Int,
 ) {
   [(_, early), (_, late), (_, table)] = files(tree_count, seed) else panic("there are three files")
-  var merged = Harvest.new(), copies = 0
-  for file in [stem_file.decode(early), stem_file.decode(late)] {
-    copies += file.sites.sum(site => site.trees.size)
-    merged.add_file(file)
-  }
-
+  decoded = [stem_file.decode(early), stem_file.decode(late)]
+  copies = decoded.sum(file => file.sites.sum(site => site.trees.size))
+  merged = harvest_of(decoded)
   counted = tally.count(merged, mill.parse(table.utf8_lossy()), Pickups.new())
   expect copies > tree_count
   expect merged.entries.size == tree_count

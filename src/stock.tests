@@ -1,10 +1,9 @@
-import ./fixtures { cut, emptying, file_of, pickup, pickups_of, pole, saw_pile, small_table }
-import ./harvest { Harvest }
+import ./fixtures { cut, emptying, file_of, harvest_of, pickup, pickups_of, pole }
+import ./fixtures { saw_pile, small_table }
 
 // The only pile has a sawlog of 125.664 liters from each of the seconds 10, 20 and 30.
 fn stock_after(list: [Pickup]) -> Stock {
-  var merged = Harvest.new()
-  merged.add_file(file_of([10, 20, 30].map(at => pole(u32(at), u32(at), [cut(0, 400)]))))
+  merged = harvest_of([file_of([10, 20, 30].map(at => pole(u32(at), u32(at), [cut(0, 400)])))])
   held = pickups_of(list)
   Stock.new(tally.count(merged, mill.parse(small_table), held), held)
 }

@@ -1,11 +1,10 @@
-import ./fixtures { calibration, cut, emptying, file_of, pickup, pickups_of, pole, small_table }
+import ./fixtures { calibration, cut, emptying, file_of, harvest_of, pickup, pickups_of, pole }
+import ./fixtures { small_table }
 import ./pickups { Pickup }
 import ./stems { StemFile }
 
 fn tally_of(files: [StemFile], list: [Pickup] = []) -> Tally {
-  var merged = Harvest.new()
-  for file in files { merged.add_file(file) }
-  count(merged, mill.parse(small_table), pickups_of(list))
+  count(harvest_of(files), mill.parse(small_table), pickups_of(list))
 }
 
 fn Tally.summary(self) -> List<Text> {
