@@ -11,6 +11,11 @@ pub fn pole(number: TreeNumber, measured: Time, cuts: Cuts) -> Tree {
   Tree { number, measured, species: :pine, readings: List.filled(101, Reading(200)), cuts }
 }
 
+// A pine that's 6.1 m long, and as thick at the top as at the butt.
+pub fn thin_pine(number: TreeNumber, measured: Time, cuts: Cuts, diameter: Reading = 60) -> Tree {
+  Tree { ..pole(number, measured, cuts), readings: List.filled(62, diameter) }
+}
+
 pub fn calibration(at: Time, diameter: PerMille, length: PerMille = 1000) -> Calibration {
   Calibration { at, scale: Scale { diameter, length } }
 }

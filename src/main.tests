@@ -2,43 +2,31 @@
 import csv
 import server/scenarios { CommandResult, check_concurrent, read_file, run_command, write_file }
 import ./drawn { Job }
-import ./fixtures { calibration, cut, file_of, pickups_header, pole, small_table }
+import ./end_to_end/setup {
+  bare_header, bridge_row, files_on_disk, hauler_header, left_over_advice,
+}
+import ./end_to_end/setup { left_over_refusal, no_tree_refusal, poles_report, refusal, save }
+import ./end_to_end/setup { save_three_trees, save_two_logs, six_oclock, tally_and_save_sample }
+import ./end_to_end/setup { tally_sample, tally_with_pickups, with_poles, with_sample }
+import ./fixtures { calibration, cut, file_of, pickups_header, pole, small_table, thin_pine }
 import ./model
 import ./stems { Reading, StemFile, Tree }
 
-fn save(name: Str, file: StemFile) { write_file(name, stem_file.encode(file)) }
-
-// Runs a test on a machine that has mill.csv, and two stem files that both have tree 2.
-fn with_tool(scene: fn()) {
-  scenarios.run(main, autostart: false, files: [("mill.csv", small_table)], () => {
-    repeated = pole(2, 20, [cut(0, 400), cut(400, 700), cut(700, 800)])
-    save("mon", file_of([pole(1, 10, [cut(0, 400)]), repeated]))
-    save("tue", file_of([repeated], saved: 2000))
-    scene()
-  })
-}
-
-const piles = """
-  Landing  Grade       Hauler  Logs     m³  Loads  Last load m³
-  Bridge   pulp        Lund       1  0.094      1         0.094
-  Bridge   saw         Berg       2  0.251      2         0.001
-  Bridge   (no grade)  -          1  0.031      -             -
-  Total                           4  0.377      3
-
-  """
+// Runs a test on a machine that has the program and no files. Only this file can name `main`.
+pub fn with_tool(scene: fn()) { scenarios.run(main, autostart: false, scene) }
 
 test "tally prints each pile, and a repeat changes nothing" with scenarios {
-  with_tool(() => {
+  with_poles(() => {
     expect run_command("tally {each("mon", "mon tue", "tue mon mon")} --mill mill.csv")
-      == CommandResult { stdout: piles }
+      == CommandResult { stdout: poles_report }
   })
 }
 
 test "faulty logs and changed trees are listed, and the exit code is 1" with scenarios {
-  with_tool(() => {
+  with_poles(() => {
     faulty = pole(3, 30, [cut(0, 400), cut(399, 700), cut(800, 800), cut(900, 1001)])
     save("sun", file_of([faulty, pole(1, 10, [])], saved: 500))
-    stdout = piles + """
+    stdout = poles_report + """
 
       Left out of the loads: 4 logs
       Site   Machine  Tree  Log  Cut at cm  Fault
@@ -82,7 +70,7 @@ test "a changed tree gives exit code 1, though no log is left out" with scenario
 }
 
 test "a file with no trees gives an empty tally" with scenarios {
-  with_tool(() => {
+  with_poles(() => {
     save("idle", file_of([]))
     stdout = """
       Landing  Grade  Hauler  Logs     m³  Loads  Last load m³
@@ -93,12 +81,8 @@ test "a file with no trees gives an empty tally" with scenarios {
   })
 }
 
-fn refusal(message: Str) -> CommandResult {
-  CommandResult { exit_code: 2, stderr: "stemtally: {message}\n" }
-}
-
 test "one input that can't be used stops the whole tally" with scenarios {
-  with_tool(() => {
+  with_poles(() => {
     write_file("torn", stem_file.encode(file_of([pole(9, 10, [])]))[..50])
     save("clash", file_of([], [calibration(60, 990), calibration(60, 1010)]))
     write_file("empty.csv", fixtures.table_header)
@@ -115,7 +99,7 @@ test "one input that can't be used stops the whole tally" with scenarios {
 }
 
 test "an option that takes one value can't be repeated, even with the same one" with scenarios {
-  with_tool(() => {
+  with_poles(() => {
     write_file("new.csv", small_table)
     (command, option, first, second) = each(
       ("tally mon", "--mill", "mill.csv", "new.csv"),
@@ -135,18 +119,17 @@ test "an option that takes one value can't be repeated, even with the same one" 
 }
 
 test "a table can't use the ungraded pile's name" with scenarios {
-  with_tool(() => {
+  with_poles(() => {
     write_file("mill.csv", small_table.replace("pulp", each("(no grade)", " (no grade)\t")))
     expect run_command("{each("tally", "tree 1")} mon --mill mill.csv")
       == refusal("mill.csv: grade: (no grade) is reserved for the ungraded pile, on line 4")
   })
 }
 
-const hauler_header = "\u{feff}landing,grade,logs,volume_m3,loads,last_load_m3\r\n"
-
 test "each hauler's file has that hauler's piles only" with scenarios {
-  with_tool(() => {
-    expect run_command("tally mon tue --mill mill.csv --out a/b") == CommandResult { stdout: piles }
+  with_poles(() => {
+    expect run_command("tally mon tue --mill mill.csv --out a/b")
+      == CommandResult { stdout: poles_report }
     expect read_file("a/b/Berg.csv") == hauler_header + "Bridge,saw,2,0.251,2,0.001\r\n"
     expect read_file("a/b/Lund.csv") == hauler_header + "Bridge,pulp,1,0.094,1,0.094\r\n"
   })
@@ -247,7 +230,7 @@ test "damage to any of the files stops the run before it prints or saves" (
 }
 
 test "a crash or a failing disk never leaves part of a hauler's file" with scenarios {
-  with_tool(() => {
+  with_poles(() => {
     // There's one hauler, since the files aren't replaced all at once.
     write_file("mill.csv", small_table.replace("Lund", "Berg"))
     save("wed", file_of([pole(5, 10, [cut(0, 400)])], landing: "Gate"))
@@ -257,7 +240,7 @@ test "a crash or a failing disk never leaves part of a hauler's file" with scena
 }
 
 test "a hauler with no piles isn't left with an old file" with scenarios {
-  with_tool(() => {
+  with_poles(() => {
     save("wed", file_of([pole(5, 10, [cut(0, 400), cut(700, 1001)])], landing: "=Gate, east"))
     expect run_command("tally mon --mill mill.csv --out o").exit_code == 0
     expect run_command("tally wed --mill mill.csv --out o").exit_code == 1
@@ -270,16 +253,9 @@ test "a hauler with no piles isn't left with an old file" with scenarios {
   })
 }
 
-const left_over_advice = "haulers' files are left over in the --out folder, so move or remove them"
-
-fn left_over_refusal(names: Str) -> CommandResult { refusal("{left_over_advice}: {names}") }
-
-fn files_on_disk() -> Map<Text, List<u8>> { scenarios.main_host().edit_disk(disk => disk.files) }
-
 test "a hauler who leaves the table stops the run until the old file is moved" with scenarios {
-  with_tool(() => {
+  with_sample(() => {
     command = "tally demo/early.stem demo/late.stem --out haulers --mill"
-    expect run_command("sample --out demo").exit_code == 0
     expect run_command("{command} demo/mill.csv").exit_code == 1
     old_table = read_file("demo/mill.csv") else panic("the sample has a table")
     write_file("new.csv", old_table.replace("berg", "moe"))
@@ -294,27 +270,6 @@ test "a hauler who leaves the table stops the run until the old file is moved" w
     expect read_file("haulers/moe.csv") == bergs
   })
 }
-
-// Saves a.stem, whose tree 1 gives two logs at Bridge, and a table in which moe hauls them.
-fn save_two_logs() {
-  tree = thin_pine(1, 10, [cut(0, 300), cut(300, 600)])
-  save("a.stem", file_of([tree], machine: 7, saved: 28))
-  write_file("mill.csv", fixtures.table_header + "pulp,,290,510,60,600,moe,40\n")
-}
-
-fn thin_pine(number: TreeNumber, measured: stems.Time, cuts: stems.Cuts) -> Tree {
-  Tree { ..pole(number, measured, cuts), readings: List.filled(62, Reading(60)) }
-}
-
-const two_logs = """
-  Landing  Grade  Hauler  Logs     m³  Loads  Last load m³
-  Bridge   pulp   moe        2  0.017      1         0.017
-  Total                      2  0.017      1
-
-  """
-
-const bare_header = "landing,grade,logs,volume_m3,loads,last_load_m3\n"
-const bridge_row = "Bridge,pulp,2,0.017,1,0.017\r\n"
 
 test "empty rows in the table are skipped, and still count as lines" with scenarios {
   with_tool(() => {
@@ -346,8 +301,13 @@ test "other files, folders and haulers' files with no piles aren't left over" wi
     write_file("out/prices.csv", "grade,price\npulp,38\n")
     write_file("out/lund.txt", bare_header + bridge_row)
     write_file("out/old.csv/lund.csv", bare_header + bridge_row)
-    expect run_command("tally a.stem --mill mill.csv --out out")
-      == CommandResult { stdout: two_logs }
+    stdout = """
+      Landing  Grade  Hauler  Logs     m³  Loads  Last load m³
+      Bridge   pulp   moe        2  0.017      1         0.017
+      Total                      2  0.017      1
+
+      """
+    expect run_command("tally a.stem --mill mill.csv --out out") == CommandResult { stdout }
     expect read_file("out/moe.csv") == hauler_header + bridge_row
   })
 }
@@ -363,7 +323,7 @@ test "every file that's left over is named, in order" with scenarios {
 }
 
 test "a .csv file that can't be checked stops the run" with scenarios {
-  with_tool(() => {
+  with_poles(() => {
     for name in ["o/a.csv", "o/a.txt"] { write_file(name, "") }
     scenarios.main_host().edit_disk(disk => { disk.denied = ["o/a.csv", "o/a.txt"] })
     unreadable = "can't tell whether a file is left over: o/a.csv: access is denied"
@@ -380,18 +340,19 @@ test "a .csv file that can't be checked stops the run" with scenarios {
 
 test "a hauler's file replaces an empty file, or one whose first line is the header"
     with scenarios {
-  with_tool(() => {
+  with_poles(() => {
     header = each("", "\u{feff}") + bare_header.trim() + each("", "\n", "\r\n", "\nanything")
     write_file("o/Berg.csv", header)
     write_file("o/Lund.csv", "")
-    expect run_command("tally mon --mill mill.csv --out o") == CommandResult { stdout: piles }
+    expect run_command("tally mon --mill mill.csv --out o")
+      == CommandResult { stdout: poles_report }
     expect read_file("o/Berg.csv") == hauler_header + "Bridge,saw,2,0.251,2,0.001\r\n"
     expect read_file("o/Lund.csv") == hauler_header + "Bridge,pulp,1,0.094,1,0.094\r\n"
   })
 }
 
 test "one message names all that's in the way, and what's left over" with scenarios {
-  with_tool(() => {
+  with_poles(() => {
     write_file("mill.csv", small_table + "\npole,,600,900,50,200,Moe,30")
     write_file("o/Berg.csv", each("", hauler_header))
     write_file("o/Lund.csv/notes.txt", "")
@@ -410,7 +371,7 @@ test "one message names all that's in the way, and what's left over" with scenar
 }
 
 test "on a disk that ignores case, a list isn't replaced under another spelling" with scenarios {
-  with_tool(() => {
+  with_poles(() => {
     scenarios.main_host().edit_disk(disk => { disk.ignores_case = true })
     write_file("o/LUND.csv", pickups_header)
     before = files_on_disk()
@@ -421,13 +382,13 @@ test "on a disk that ignores case, a list isn't replaced under another spelling"
 }
 
 test "a hauler's file in another case is left over, unless the disk ignores case" with scenarios {
-  with_tool(() => {
+  with_poles(() => {
     ignores_case = each(false, true)
     scenarios.main_host().edit_disk(disk => { disk.ignores_case = ignores_case })
     write_file("o/BERG.csv", hauler_header + bridge_row)
     result = run_command("tally mon --mill mill.csv --out o")
     if ignores_case {
-      expect result == CommandResult { stdout: piles }
+      expect result == CommandResult { stdout: poles_report }
       expect read_file("o/BERG.csv") == hauler_header + "Bridge,saw,2,0.251,2,0.001\r\n"
 
       write_file("o/ Berg.csv", hauler_header + bridge_row)
@@ -476,7 +437,7 @@ test "a run replaces only haulers' files and leaves no piles but its own, or cha
 }
 
 test "two runs at once with different haulers don't both leave their files" with scenarios {
-  with_tool(() => {
+  with_poles(() => {
     write_file("new.csv", small_table.replace("Berg", "Moe"))
     check_concurrent("tally mon --mill mill.csv --out o", "tally mon --mill new.csv --out o")
 
@@ -490,7 +451,7 @@ test "two runs at once with different haulers don't both leave their files" with
 }
 
 test "a spreadsheet doesn't garble a landing's or a grade's name" with scenarios {
-  with_tool(() => {
+  with_poles(() => {
     // Excel takes a file with no byte-order mark for another encoding, and a bare 3-4 for a date.
     (name, cell) = each(("Åsen", "Åsen"), ("3-4", "'3-4"), ("007", "'007"), ("12", "12"))
     write_file("mill.csv", small_table.replace("saw", name))
@@ -504,7 +465,7 @@ test "a spreadsheet doesn't garble a landing's or a grade's name" with scenarios
 }
 
 test "no hauler's file is written if an input is bad, or would be overwritten" with scenarios {
-  with_tool(() => {
+  with_poles(() => {
     write_file("Lund.csv", small_table)
     expect run_command("tally mon mill.csv --mill mill.csv --out .")
       == refusal("mill.csv: it isn't a stem file")
@@ -521,7 +482,7 @@ test "no hauler's file is written if an input is bad, or would be overwritten" w
 }
 
 test "a hauler's name that's too long for a file is refused before any is saved" with scenarios {
-  with_tool(() => {
+  with_poles(() => {
     write_file("mill.csv", small_table.replace("Lund", "å".repeat(126)))
     expect run_command("tally mon --mill mill.csv --out o")
       == refusal("mill.csv: hauler: has to be usable as a file's name, on line 4")
@@ -533,7 +494,7 @@ test "any hauler's name is either refused with nothing saved, or gets its file" 
   start: Text,
   end: Text,
 ) with scenarios {
-  with_tool(() => {
+  with_poles(() => {
     padding = max(each(0, 251, 252) - start.size - end.size, 0)
     name = "{start}{"x".repeat(padding)}{end}".trim_chars(ascii_set(" \t"))
     write_file("mill.csv", small_table.replace("Lund", "\"{name.replace("\"", "\"\"")}\""))
@@ -548,14 +509,14 @@ test "any hauler's name is either refused with nothing saved, or gets its file" 
 }
 
 test "--out does the same however its folder is spelled" with scenarios {
-  with_tool(() => {
+  with_poles(() => {
     (folder, ending) = (each("o", "o/p", "."), each("/.", "/./.", "/", "/./", "//."))
     if each(false, true) {
       write_file("{folder}/Berg.csv".trim_prefix("./"), hauler_header)
     }
 
     result = run_command("tally mon --mill mill.csv --out {folder}{ending}")
-    expect result == CommandResult { stdout: piles }
+    expect result == CommandResult { stdout: poles_report }
     after = files_on_disk()
     expect run_command("tally mon --mill mill.csv --out {folder}") == result
     expect files_on_disk() == after
@@ -569,11 +530,10 @@ test "--out does the same however its folder is spelled" with scenarios {
 }
 
 test "--out out/. replaces an empty file and a bare header in out" with scenarios {
-  with_tool(() => {
-    expect run_command("sample --out demo").exit_code == 0
+  with_sample(() => {
     write_file("out/berg.csv", "")
     write_file("out/lund.csv", bare_header.trim())
-    expect run_command("{tally_demo} --out out/.") == run_command(tally_sample)
+    expect run_command("{tally_sample} --out out/.") == run_command(tally_and_save_sample)
     for name in ["berg.csv", "lund.csv"] {
       expect read_file("out/{name}") == read_file("haulers/{name}")
       expect read_file("out/{name}") is some(text) and text.lines().size == 1 + 4
@@ -582,14 +542,14 @@ test "--out out/. replaces an empty file and a bare header in out" with scenario
 }
 
 test "a folder that can't be written gives exit code 3" with scenarios {
-  with_tool(() => {
+  with_poles(() => {
     result = run_command("tally mon --mill mill.csv --out tue")
     expect (result.exit_code, result.stdout) == (3, "")
   })
 }
 
 test "two runs at once leave the files of one of them" with scenarios {
-  with_tool(() => {
+  with_poles(() => {
     save("wed", file_of([pole(5, 10, [cut(0, 400), cut(400, 700)])], landing: "Gate"))
     check_concurrent("tally mon --mill mill.csv --out o", "tally wed --mill mill.csv --out o")
   })
@@ -605,7 +565,7 @@ test "sample writes files that tally reads" with scenarios {
 }
 
 test "sample writes nothing if one of its names is taken" with scenarios {
-  with_tool(() => {
+  with_poles(() => {
     expect run_command("sample --out . --trees 10").exit_code == 3
     expect read_file("mill.csv") == small_table
     expect scenarios.read_file_bytes("early.stem") is none
@@ -613,7 +573,7 @@ test "sample writes nothing if one of its names is taken" with scenarios {
 }
 
 test "tree shows a tree's calibration, logs and shape" with scenarios {
-  with_tool(() => {
+  with_poles(() => {
     readings = List.filled_by(36, i => Reading(200 - 2 * i))
     tree = Tree { ..pole(7, 120, [cut(0, 300), cut(300, 340), cut(340, 351)]), readings }
     save("wed", file_of([tree], [calibration(60, 1050, length: 1010)]))
@@ -643,7 +603,7 @@ test "tree shows a tree's calibration, logs and shape" with scenarios {
 }
 
 test "tree shows each machine's last copy of the tree, under its own calibration" with scenarios {
-  with_tool(() => {
+  with_poles(() => {
     save("old", file_of([pole(7, 120, [cut(0, 300)])], saved: 500))
     save("new", file_of([pole(7, 120, [cut(0, 400)])]))
     save("other", file_of([pole(7, 120, [cut(0, 500)])], machine: 2))
@@ -664,9 +624,6 @@ test "tree shows each machine's last copy of the tree, under its own calibration
   })
 }
 
-const tally_demo = "tally demo/early.stem demo/late.stem --mill demo/mill.csv"
-const tally_sample = tally_demo + " --out haulers"
-
 const sample_faults = """
 
   Left out of the loads: 3 logs
@@ -678,9 +635,7 @@ const sample_faults = """
   """
 
 test "a pickup comes off its pile, in the report and the hauler's file" with scenarios {
-  with_tool(() => {
-    expect run_command("sample --out demo")
-      == CommandResult { stdout: "Wrote early.stem, late.stem, mill.csv\n" }
+  with_sample(() => {
     row = "berg,1041,2027-01-04T09:30:00Z,Bridge Road,pine saw,42,no\n"
     write_file("one.csv", pickups_header + row)
     tables = """
@@ -702,7 +657,7 @@ test "a pickup comes off its pile, in the report and the hauler's file" with sce
       Bridge Road  pine saw  95.766     42.000      53.766   0.000  -
 
       """
-    expect run_command("{tally_sample} --pickups one.csv{each("", " --pickups one.csv")}")
+    expect run_command("{tally_and_save_sample} --pickups one.csv{each("", " --pickups one.csv")}")
       == CommandResult { exit_code: 1, stdout: tables + sample_faults }
     expect read_file("haulers/berg.csv") is some(text)
       and text.starts_with(hauler_header + "Bridge Road,pine saw,,53.766,2,11.766\r\n")
@@ -710,8 +665,7 @@ test "a pickup comes off its pile, in the report and the hauler's file" with sce
 }
 
 test "lists that overlap are merged, and piles that are cleared are left out" with scenarios {
-  with_tool(() => {
-    expect run_command("sample --out demo").exit_code == 0
+  with_sample(() => {
     morning = pickups_header + """
       berg,1041,2027-01-04T09:30:00Z,Bridge Road,pine saw,42,no
       berg,1042,2027-01-04T09:45:00Z,Bridge Road,pine saw,29.5,yes
@@ -751,7 +705,7 @@ test "lists that overlap are merged, and piles that are cleared are left out" wi
       Quarry Gate  (no grade)      4.450      3.000       1.450   0.000  -
 
       """
-    expect run_command("{tally_sample} --pickups all.csv --pickups morning.csv")
+    expect run_command("{tally_and_save_sample} --pickups all.csv --pickups morning.csv")
       == CommandResult { exit_code: 1, stdout: tables + sample_faults }
     expect read_file("haulers/berg.csv")
       == hauler_header
@@ -762,8 +716,7 @@ test "lists that overlap are merged, and piles that are cleared are left out" wi
 }
 
 test "a waybill that a spreadsheet saved without its zeros is taken off once" with scenarios {
-  with_tool(() => {
-    expect run_command("sample --out demo").exit_code == 0
+  with_sample(() => {
     row = "berg,01041,2027-01-04T09:30:00Z,Bridge Road,pine saw,42,no\n"
     again = pickups_header + """
       berg,1041,2027-01-04T09:30:00Z,Bridge Road,pine saw,42,no
@@ -800,7 +753,7 @@ test "a waybill that a spreadsheet saved without its zeros is taken off once" wi
       Quarry Gate  spruce saw     45.898     10.000      35.898   0.000  -
 
       """
-    expect run_command("{tally_demo} --pickups first.csv --pickups again.csv")
+    expect run_command("{tally_sample} --pickups first.csv --pickups again.csv")
       == CommandResult { exit_code: 1, stdout: tables + sample_faults }
   })
 }
@@ -812,24 +765,15 @@ test "rows of one waybill have to agree, with or without its zeros" with scenari
     row = "2027-01-05T09:00:00Z,Bridge,pulp"
     rows = "moe,{first},{row},0.005,no\nmoe,{second},{row},0.006,no\n"
     write_file("loads.csv", pickups_header + rows)
-    expect run_command(tally_with_loads)
+    expect run_command(tally_with_pickups)
       == refusal("loads.csv: an earlier row gives waybill {second} of moe other values, on line 3")
   })
-}
-
-// Saves a.stem, which has a tree from 2027-01-04T06:00:00Z and one from the second on each side of
-// it, and a table in which berg hauls their logs.
-fn save_three_trees() {
-  trees =
-    [1, 2, 3].map(n => thin_pine(u32(n), u32(1_799_042_398 + n), [cut(0, 300), cut(300, 600)]))
-  save("a.stem", file_of(trees, machine: 7, saved: 1_799_042_415))
-  write_file("mill.csv", fixtures.table_header + "pole,,290,310,50,100,berg,0.01\n")
 }
 
 fn tally_three_trees(rows: Str, options: Str = "") -> CommandResult {
   save_three_trees()
   write_file("loads.csv", pickups_header + rows)
-  run_command("tally a.stem --mill mill.csv --pickups loads.csv {options}")
+  run_command("{tally_with_pickups} {options}")
 }
 
 test "an emptying takes its own second's trees and pickups, and no later ones" with scenarios {
@@ -881,8 +825,7 @@ test "a problem in the account gives exit code 1, with the haulers' files saved"
 }
 
 test "a Gap below zero by over 1 m³ and over a tenth of Cut is a problem" with scenarios {
-  with_tool(() => {
-    expect run_command("sample --out demo").exit_code == 0
+  with_sample(() => {
     list = pickups_header + """
       lund,1,2026-01-05T09:00:00Z,Bridge Road,birch pulp,27.896,yes
       berg,2,2027-01-05T09:00:00Z,Bridge Road,pine saw,105.342,yes
@@ -914,7 +857,7 @@ test "a Gap below zero by over 1 m³ and over a tenth of Cut is a problem" with 
       Quarry Gate  (no grade)      4.450      5.451       0.000   -1.001  gap far below zero
 
       """
-    expect run_command("{tally_demo} --pickups gaps.csv")
+    expect run_command("{tally_sample} --pickups gaps.csv")
       == CommandResult { exit_code: 1, stdout: tables + sample_faults }
   })
 }
@@ -932,15 +875,15 @@ test "an emptying that takes far more than was cut gives exit code 1" with scena
       Bridge   pulp    0.017     42.000       0.000  -41.983  gap far below zero
 
       """
-    expect run_command(tally_with_loads) == CommandResult { exit_code: 1, stdout }
+    expect run_command(tally_with_pickups) == CommandResult { exit_code: 1, stdout }
   })
 }
 
 test "a list with only its header changes nothing" with scenarios {
-  with_tool(() => {
+  with_poles(() => {
     write_file("loads.csv", pickups_header)
     expect run_command("tally mon --mill mill.csv --pickups loads.csv")
-      == CommandResult { stdout: piles }
+      == CommandResult { stdout: poles_report }
   })
 }
 
@@ -971,12 +914,11 @@ test "a hauler's file never replaces a list of pickups" with scenarios {
 }
 
 test "a list of pickups that the run doesn't name isn't replaced either" with scenarios {
-  with_tool(() => {
-    expect run_command("sample --out demo").exit_code == 0
+  with_sample(() => {
     row = "berg,01041,2027-01-04T09:30:00Z,Bridge Road,pine saw,42,no\n"
     write_file("haulers/berg.csv", pickups_header + row)
     before = files_on_disk()
-    result = run_command(tally_sample)
+    result = run_command(tally_and_save_sample)
     expect read_file("haulers/berg.csv") == pickups_header + row
     expect files_on_disk() == before
     expect result == refusal("haulers/berg.csv: it isn't a hauler's file, so move or remove it")
@@ -984,7 +926,7 @@ test "a list of pickups that the run doesn't name isn't replaced either" with sc
 }
 
 test "tree and sample take no pickups" with scenarios {
-  with_tool(() => {
+  with_poles(() => {
     write_file("loads.csv", pickups_header)
     command = each("tree 1 mon --mill mill.csv", "sample --out s")
     expect run_command("{command} --pickups loads.csv").exit_code == 2
@@ -992,8 +934,7 @@ test "tree and sample take no pickups" with scenarios {
 }
 
 test "--landing shows one landing's piles, their total and its left-out logs" with scenarios {
-  with_tool(() => {
-    expect run_command("sample --out demo").exit_code == 0
+  with_sample(() => {
     stdout = """
       Landing      Grade          Hauler  Logs       m³  Loads  Last load m³
       Quarry Gate  birch pulp     lund     104   14.310      1        14.310
@@ -1008,14 +949,13 @@ test "--landing shows one landing's piles, their total and its left-out logs" wi
       Long Marsh       41   599    5  1789-2350  runs beyond the measured trunk
 
       """
-    expect run_command("{tally_demo} --landing 'Quarry Gate'")
+    expect run_command("{tally_sample} --landing 'Quarry Gate'")
       == CommandResult { exit_code: 1, stdout }
   })
 }
 
 test "the account has the named landing's rows, and those that may be slips" with scenarios {
-  with_tool(() => {
-    expect run_command("sample --out demo").exit_code == 0
+  with_sample(() => {
     list = pickups_header + """
       berg,1041,2027-01-04T09:30:00Z,Bridge Road,pine saw,42,no
       berg,1042,2027-01-05T08:00:00Z,Quarry Gate,spruce saw,45,no
@@ -1045,19 +985,15 @@ test "the account has the named landing's rows, and those that may be slips" wit
       North Ridge       41   121    2    471-796  overlaps log 1
 
       """
-    expect run_command("{tally_demo} --pickups three.csv --landing 'Bridge Road'")
+    expect run_command("{tally_sample} --pickups three.csv --landing 'Bridge Road'")
       == CommandResult { exit_code: 1, stdout }
   })
 }
 
-fn no_tree_refusal(names: Str) -> CommandResult {
-  refusal("there's no tree at the landing {names} in these files")
-}
-
 test "a named landing that has no tree stops the run, with nothing saved" with scenarios {
-  with_tool(() => {
-    expect run_command("sample --out demo").exit_code == 0
-    command = "{each(tally_demo, tally_sample)} --landing 'Bridge Road' --landing 'quarry gate'"
+  with_sample(() => {
+    command =
+      "{each(tally_sample, tally_and_save_sample)} --landing 'Bridge Road' --landing 'quarry gate'"
     before = files_on_disk()
     expect run_command(command) == no_tree_refusal(`"quarry gate"`)
     expect run_command("{command} --landing 'Bridge Road ' --landing '' --landing 'quarry gate'")
@@ -1067,36 +1003,33 @@ test "a named landing that has no tree stops the run, with nothing saved" with s
 }
 
 test "bad input is refused, whichever landing it's about" with scenarios {
-  with_tool(() => {
-    expect run_command("sample --out demo").exit_code == 0
+  with_sample(() => {
     row = "berg,1042,2027-01-05T08:00:00Z,Quarry Gate,spruce saw"
     write_file("clash.csv", "{pickups_header}{row},45,no\n{row},44,no\n")
-    expect run_command("{tally_demo} --pickups clash.csv --landing {each("'Bridge Road'", "X")}")
+    expect run_command("{tally_sample} --pickups clash.csv --landing {each("'Bridge Road'", "X")}")
       == refusal("clash.csv: an earlier row gives waybill 1042 of berg other values, on line 3")
   })
-}
-
-fn pine_of(number: TreeNumber, diameter: Reading, cuts: stems.Cuts) -> Tree {
-  Tree { ..pole(number, 1_799_042_399 + number, cuts), readings: List.filled(62, diameter) }
 }
 
 // Saves a.stem, which has trees at Bridge, Gate and Ford. Two logs at Gate overlap.
 fn save_three_landings() {
   two = [cut(0, 300), cut(300, 600)]
-  bridge: List<Tree> = [pine_of(1, 60, two), pine_of(2, 60, [cut(0, 300)])]
-  gate: List<Tree> = [pine_of(3, 60, [cut(0, 300), cut(280, 580)]), pine_of(4, 60, two)]
-  ford: List<Tree> = [pine_of(5, 50, [cut(0, 300), cut(300, 380)])]
+  bridge: List<Tree> = [thin_pine(1, six_oclock, two), thin_pine(2, six_oclock + 1, [cut(0, 300)])]
+  gate: List<Tree> = [
+    thin_pine(3, six_oclock + 2, [cut(0, 300), cut(280, 580)]),
+    thin_pine(4, six_oclock + 3, two),
+  ]
+  ford: List<Tree> = [thin_pine(5, six_oclock + 4, [cut(0, 300), cut(300, 380)], diameter: 50)]
   sites: List<stems.Site> = [
     stems.Site { name: "Ridge", landing: "Bridge", trees: bridge },
     stems.Site { name: "Marsh", landing: "Gate", trees: gate },
     stems.Site { name: "Ridge", landing: "Ford", trees: ford },
   ]
-  save("a.stem", StemFile { machine: 7, saved: 1_799_042_424, calibrations: [], sites })
+  save("a.stem", StemFile { machine: 7, saved: six_oclock + 24, calibrations: [], sites })
   write_file("mill.csv", fixtures.table_header + "pole,,290,310,50,100,berg,0.02\n")
 }
 
 const too_much_from_gate = "berg,1,2027-01-05T08:00:00Z,Gate,pole,0.02,no\n"
-const tally_with_loads = "tally a.stem --mill mill.csv --pickups loads.csv"
 
 test "a left-out log or a problem that isn't shown doesn't give exit code 1" with scenarios {
   with_tool(() => {
@@ -1110,7 +1043,7 @@ test "a left-out log or a problem that isn't shown doesn't give exit code 1" wit
       Total                           5  0.033      3
 
       """
-    expect run_command("{tally_with_loads} --landing Ford --landing Bridge --landing Ford")
+    expect run_command("{tally_with_pickups} --landing Ford --landing Bridge --landing Ford")
       == CommandResult { stdout }
   })
 }
@@ -1129,7 +1062,7 @@ test "a landing that has been cleared shows no piles, and its account" with scen
       Bridge   pole    0.025      0.024       0.000   0.001  -
 
       """
-    expect run_command("{tally_with_loads} --landing Bridge") == CommandResult { stdout }
+    expect run_command("{tally_with_pickups} --landing Bridge") == CommandResult { stdout }
   })
 }
 
@@ -1139,10 +1072,16 @@ test "a changed tree at another landing is still listed" with scenarios {
     site = stems.Site {
       name: "Marsh",
       landing: "Gate",
-      trees: [pine_of(4, 62, [cut(0, 300), cut(300, 600)])],
+      trees: [thin_pine(4, six_oclock + 3, [cut(0, 300), cut(300, 600)], diameter: 62)],
     }
 
-    save("b.stem", StemFile { machine: 7, saved: 1_799_046_443, calibrations: [], sites: [site] })
+    save("b.stem", StemFile {
+      machine: 7,
+      saved: six_oclock + 4043,
+      calibrations: [],
+      sites: [site],
+    })
+
     stdout = """
       Landing  Grade  Hauler  Logs     m³  Loads  Last load m³
       Bridge   pole   berg       3  0.025      2         0.005
@@ -1172,7 +1111,7 @@ test "--landing never drops another landing's piles from a hauler's file" with s
 }
 
 test "tree and sample take no landing" with scenarios {
-  with_tool(() => {
+  with_poles(() => {
     command = each("tree 1 mon --mill mill.csv", "sample --out s")
     expect run_command("{command} --landing Bridge").exit_code == 2
   })
