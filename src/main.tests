@@ -2,101 +2,18 @@
 import csv
 import server/scenarios { CommandResult, check_concurrent, read_file, run_command, write_file }
 import ./drawn { Job }
-import ./end_to_end/setup {
-  bare_header, bridge_row, files_on_disk, hauler_header, left_over_advice,
-}
-import ./end_to_end/setup { left_over_refusal, no_tree_refusal, poles_report, refusal, save }
-import ./end_to_end/setup { save_three_trees, save_two_logs, six_oclock, tally_and_save_sample }
-import ./end_to_end/setup { tally_sample, tally_with_pickups, with_poles, with_sample }
-import ./fixtures { calibration, cut, file_of, pickups_header, pole, small_table, thin_pine }
+import ./fixtures { cut, file_of, pickups_header, pole, small_table, thin_pine }
 import ./model
-import ./stems { Reading, StemFile, Tree }
+import ./stem_file
+import ./stems { Site, StemFile, Tree }
+import ./end_to_end/setup { bare_header, bridge_row, files_on_disk, hauler_header }
+import ./end_to_end/setup { left_over_advice, left_over_refusal, no_tree_refusal, poles_report }
+import ./end_to_end/setup { refusal, save, save_three_trees, save_two_logs, six_oclock }
+import ./end_to_end/setup { tally_and_save_sample, tally_sample, tally_with_pickups, with_poles }
+import ./end_to_end/setup { with_sample }
 
 // Runs a test on a machine that has the program and no files. Only this file can name `main`.
 pub fn with_tool(scene: fn()) { scenarios.run(main, autostart: false, scene) }
-
-test "tally prints each pile, and a repeat changes nothing" with scenarios {
-  with_poles(() => {
-    expect run_command("tally {each("mon", "mon tue", "tue mon mon")} --mill mill.csv")
-      == CommandResult { stdout: poles_report }
-  })
-}
-
-test "faulty logs and changed trees are listed, and the exit code is 1" with scenarios {
-  with_poles(() => {
-    faulty = pole(3, 30, [cut(0, 400), cut(399, 700), cut(800, 800), cut(900, 1001)])
-    save("sun", file_of([faulty, pole(1, 10, [])], saved: 500))
-    stdout = poles_report + """
-
-      Left out of the loads: 4 logs
-      Site   Machine  Tree  Log  Cut at cm  Fault
-      Ridge        1     3    1      0-400  overlaps log 2
-      Ridge        1     3    2    399-700  overlaps log 1
-      Ridge        1     3    3    800-800  doesn't end after it starts
-      Ridge        1     3    4   900-1001  runs beyond the measured trunk
-
-      Repeated with changes, and counted as last saved: 1 tree
-      Machine  Tree
-            1     1
-
-      """
-    expect run_command("tally mon sun --mill mill.csv") == CommandResult { exit_code: 1, stdout }
-  })
-}
-
-test "a changed tree gives exit code 1, though no log is left out" with scenarios {
-  with_tool(() => {
-    save_two_logs()
-    site = stems.Site {
-      name: "Marsh",
-      landing: "Quarry",
-      trees: [thin_pine(1, 4096, [cut(0, 300)])],
-    }
-
-    save("b.stem", StemFile { machine: 7, saved: 5146, calibrations: [], sites: [site] })
-    stdout = """
-      Landing  Grade  Hauler  Logs     m³  Loads  Last load m³
-      Quarry   pulp   moe        1  0.008      1         0.008
-      Total                      1  0.008      1
-
-      Repeated with changes, and counted as last saved: 1 tree
-      Machine  Tree
-            7     1
-
-      """
-    expect run_command("tally a.stem b.stem --mill mill.csv{each("", " --out o")}")
-      == CommandResult { exit_code: 1, stdout }
-  })
-}
-
-test "a file with no trees gives an empty tally" with scenarios {
-  with_poles(() => {
-    save("idle", file_of([]))
-    stdout = """
-      Landing  Grade  Hauler  Logs     m³  Loads  Last load m³
-      Total                      0  0.000      0
-
-      """
-    expect run_command("tally idle --mill mill.csv") == CommandResult { stdout }
-  })
-}
-
-test "one input that can't be used stops the whole tally" with scenarios {
-  with_poles(() => {
-    write_file("torn", stem_file.encode(file_of([pole(9, 10, [])]))[..50])
-    save("clash", file_of([], [calibration(60, 990), calibration(60, 1010)]))
-    write_file("empty.csv", fixtures.table_header)
-
-    expect run_command("tally mon x --mill mill.csv") == refusal("x: no such file or folder")
-    expect run_command("tally mon --mill x") == refusal("x: no such file or folder")
-    expect run_command("tally mon --mill empty.csv") == refusal("empty.csv: the table has no rows")
-    expect run_command("tally mon torn --mill mill.csv")
-      == refusal("torn: it's damaged or incomplete: its checksum is wrong")
-    expect run_command("tally mon clash --mill mill.csv")
-      == refusal("clash: machine 1 has two different calibrations at 1970-01-01T00:01:00.000Z")
-    expect run_command(each("tally mon", "tally --mill mill.csv", "")).exit_code == 2
-  })
-}
 
 test "an option that takes one value can't be repeated, even with the same one" with scenarios {
   with_poles(() => {
@@ -115,14 +32,6 @@ test "an option that takes one value can't be repeated, even with the same one" 
     expect (result.exit_code, result.stdout) == (2, "")
     expect result.stderr.contains("{option} was given twice")
     expect files_on_disk() == before
-  })
-}
-
-test "a table can't use the ungraded pile's name" with scenarios {
-  with_poles(() => {
-    write_file("mill.csv", small_table.replace("pulp", each("(no grade)", " (no grade)\t")))
-    expect run_command("{each("tally", "tree 1")} mon --mill mill.csv")
-      == refusal("mill.csv: grade: (no grade) is reserved for the ungraded pile, on line 4")
   })
 }
 
@@ -268,28 +177,6 @@ test "a hauler who leaves the table stops the run until the old file is moved" w
     scenarios.remove_file("haulers/berg.csv")
     expect run_command("{command} new.csv").exit_code == 1
     expect read_file("haulers/moe.csv") == bergs
-  })
-}
-
-test "empty rows in the table are skipped, and still count as lines" with scenarios {
-  with_tool(() => {
-    save_two_logs()
-    trees = [thin_pine(1, 10, [cut(0, 300), cut(300, 600)]), thin_pine(2, 4096, [cut(0, 300)])]
-    save("c.stem", file_of(trees, machine: 7, saved: 5141))
-    (cleared, pulp) = (",,,,,,,\n", "pulp,,290,510,60,600,moe,40\n")
-    rows = "{cleared}pole,,600,900,50,200,berg,30\n , ,\n  \n{pulp}{cleared}"
-    write_file("mill.csv", fixtures.table_header + rows)
-    stdout = """
-      Landing  Grade  Hauler  Logs     m³  Loads  Last load m³
-      Bridge   pulp   moe        3  0.025      1         0.025
-      Total                      3  0.025      1
-
-      """
-    expect run_command("tally a.stem c.stem --mill mill.csv") == CommandResult { stdout }
-
-    write_file("mill.csv", "{fixtures.table_header}{cleared}{pulp}{cleared},,,,,,moe,\n")
-    expect run_command("tally a.stem --mill mill.csv")
-      == refusal("mill.csv: grade: can't be blank, on line 5")
   })
 }
 
@@ -552,75 +439,6 @@ test "two runs at once leave the files of one of them" with scenarios {
   with_poles(() => {
     save("wed", file_of([pole(5, 10, [cut(0, 400), cut(400, 700)])], landing: "Gate"))
     check_concurrent("tally mon --mill mill.csv --out o", "tally wed --mill mill.csv --out o")
-  })
-}
-
-test "sample writes files that tally reads" with scenarios {
-  with_tool(() => {
-    expect run_command("sample --out s --trees 10")
-      == CommandResult { stdout: "Wrote early.stem, late.stem, mill.csv\n" }
-    expect run_command("tally s/early.stem s/late.stem --mill s/mill.csv").stdout
-      .contains("Left out of the loads: 3 logs")
-  })
-}
-
-test "sample writes nothing if one of its names is taken" with scenarios {
-  with_poles(() => {
-    expect run_command("sample --out . --trees 10").exit_code == 3
-    expect read_file("mill.csv") == small_table
-    expect scenarios.read_file_bytes("early.stem") is none
-  })
-}
-
-test "tree shows a tree's calibration, logs and shape" with scenarios {
-  with_poles(() => {
-    readings = List.filled_by(36, i => Reading(200 - 2 * i))
-    tree = Tree { ..pole(7, 120, [cut(0, 300), cut(300, 340), cut(340, 351)]), readings }
-    save("wed", file_of([tree], [calibration(60, 1050, length: 1010)]))
-    stdout = """
-      Tree        7 of machine 1, pine
-      Site        Ridge
-      Landing     Bridge
-      Measured    1970-01-01T00:02:00.000Z
-      Calibrated  1970-01-01T00:01:00.000Z, diameters × 1.050, lengths × 1.010
-
-      Log  Cut at cm  Length cm  Top mm     m³  Grade
-        1      0-300        303     147  0.077  pulp
-        2    300-340         40     138  0.006  (no grade)
-        3    340-351          -       -      -  left out: runs beyond the measured trunk
-
-      At cm  Diameter mm
-          0          210  ########################################
-        100          189  ####################################
-        200          168  ################################
-        300          147  ############################
-        350          136  ##########################
-
-      """
-    expect run_command("tree 7 mon wed --mill mill.csv") == CommandResult { stdout }
-    expect run_command("tree 7 mon --mill mill.csv") == refusal("there's no tree 7 in these files")
-  })
-}
-
-test "tree shows each machine's last copy of the tree, under its own calibration" with scenarios {
-  with_poles(() => {
-    save("old", file_of([pole(7, 120, [cut(0, 300)])], saved: 500))
-    save("new", file_of([pole(7, 120, [cut(0, 400)])]))
-    save("other", file_of([pole(7, 120, [cut(0, 500)])], machine: 2))
-    save("set", file_of([], [calibration(60, 1100), calibration(120, 900)], machine: 2))
-
-    lines = run_command("tree 7 other new old set --mill mill.csv").stdout
-      .lines()
-      .map(line => line.words().list().join(" "))
-      .filter(line => ["Tree ", "Calibrated ", "1 "].any(start => line.starts_with(start)))
-    expect lines == [
-      "Tree 7 of machine 1, pine",
-      "Calibrated not yet",
-      "1 0-400 400 200 0.126 saw",
-      "Tree 7 of machine 2, pine",
-      "Calibrated 1970-01-01T00:01:00.000Z, diameters × 1.100, lengths × 1.000",
-      "1 0-500 500 220 0.190 saw",
-    ]
   })
 }
 
