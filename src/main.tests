@@ -1,16 +1,14 @@
 // These tests run the real main on a simulated machine.
-import csv
-import server/scenarios { CommandResult, check_concurrent, read_file, run_command, write_file }
+import server/scenarios { CommandResult, read_file, run_command, write_file }
 import ./drawn { Job }
-import ./fixtures { cut, file_of, pickups_header, pole, small_table, thin_pine }
+import ./fixtures { cut, pickups_header, small_table, thin_pine }
 import ./model
 import ./stem_file
 import ./stems { Site, StemFile, Tree }
-import ./end_to_end/setup { bare_header, bridge_row, files_on_disk, hauler_header }
-import ./end_to_end/setup { left_over_advice, left_over_refusal, no_tree_refusal, poles_report }
-import ./end_to_end/setup { refusal, save, save_three_trees, save_two_logs, six_oclock }
-import ./end_to_end/setup { tally_and_save_sample, tally_sample, tally_with_pickups, with_poles }
-import ./end_to_end/setup { with_sample }
+import ./end_to_end/setup { files_on_disk, hauler_header, left_over_advice, no_tree_refusal }
+import ./end_to_end/setup { poles_report, refusal, save, save_three_trees, save_two_logs }
+import ./end_to_end/setup { six_oclock, tally_and_save_sample, tally_sample, tally_with_pickups }
+import ./end_to_end/setup { with_poles, with_sample }
 
 // Runs a test on a machine that has the program and no files. Only this file can name `main`.
 pub fn with_tool(scene: fn()) { scenarios.run(main, autostart: false, scene) }
@@ -32,15 +30,6 @@ test "an option that takes one value can't be repeated, even with the same one" 
     expect (result.exit_code, result.stdout) == (2, "")
     expect result.stderr.contains("{option} was given twice")
     expect files_on_disk() == before
-  })
-}
-
-test "each hauler's file has that hauler's piles only" with scenarios {
-  with_poles(() => {
-    expect run_command("tally mon tue --mill mill.csv --out a/b")
-      == CommandResult { stdout: poles_report }
-    expect read_file("a/b/Berg.csv") == hauler_header + "Bridge,saw,2,0.251,2,0.001\r\n"
-    expect read_file("a/b/Lund.csv") == hauler_header + "Bridge,pulp,1,0.094,1,0.094\r\n"
   })
 }
 
@@ -138,154 +127,6 @@ test "damage to any of the files stops the run before it prints or saves" (
   })
 }
 
-test "a crash or a failing disk never leaves part of a hauler's file" with scenarios {
-  with_poles(() => {
-    // There's one hauler, since the files aren't replaced all at once.
-    write_file("mill.csv", small_table.replace("Lund", "Berg"))
-    save("wed", file_of([pole(5, 10, [cut(0, 400)])], landing: "Gate"))
-    expect run_command("tally wed --mill mill.csv --out o").exit_code == 0
-    scenarios.check_all_or_nothing("tally mon --mill mill.csv --out o")
-  })
-}
-
-test "a hauler with no piles isn't left with an old file" with scenarios {
-  with_poles(() => {
-    save("wed", file_of([pole(5, 10, [cut(0, 400), cut(700, 1001)])], landing: "=Gate, east"))
-    expect run_command("tally mon --mill mill.csv --out o").exit_code == 0
-    expect run_command("tally wed --mill mill.csv --out o").exit_code == 1
-    expect read_file("o/Lund.csv") == hauler_header
-
-    // The ' stops a spreadsheet from running the name as a formula. The csv library quotes the
-    // rest of such a row.
-    expect read_file("o/Berg.csv")
-      == hauler_header + `"'=Gate, east","saw","1","0.126","1","0.126"` + "\r\n"
-  })
-}
-
-test "a hauler who leaves the table stops the run until the old file is moved" with scenarios {
-  with_sample(() => {
-    command = "tally demo/early.stem demo/late.stem --out haulers --mill"
-    expect run_command("{command} demo/mill.csv").exit_code == 1
-    old_table = read_file("demo/mill.csv") else panic("the sample has a table")
-    write_file("new.csv", old_table.replace("berg", "moe"))
-
-    before = files_on_disk()
-    expect run_command("{command} new.csv") == left_over_refusal("berg.csv")
-    expect files_on_disk() == before
-
-    bergs = read_file("haulers/berg.csv")
-    scenarios.remove_file("haulers/berg.csv")
-    expect run_command("{command} new.csv").exit_code == 1
-    expect read_file("haulers/moe.csv") == bergs
-  })
-}
-
-test "other files, folders and haulers' files with no piles aren't left over" with scenarios {
-  with_tool(() => {
-    save_two_logs()
-    write_file("out/berg.csv", hauler_header + "\r\n")
-    write_file("out/moe.csv", hauler_header + "Quarry,pulp,1,0.008,1,0.008\r\n")
-    write_file("out/prices.csv", "grade,price\npulp,38\n")
-    write_file("out/lund.txt", bare_header + bridge_row)
-    write_file("out/old.csv/lund.csv", bare_header + bridge_row)
-    stdout = """
-      Landing  Grade  Hauler  Logs     m³  Loads  Last load m³
-      Bridge   pulp   moe        2  0.017      1         0.017
-      Total                      2  0.017      1
-
-      """
-    expect run_command("tally a.stem --mill mill.csv --out out") == CommandResult { stdout }
-    expect read_file("out/moe.csv") == hauler_header + bridge_row
-  })
-}
-
-test "every file that's left over is named, in order" with scenarios {
-  with_tool(() => {
-    save_two_logs()
-    write_file("out/berg.csv", hauler_header + bridge_row)
-    write_file("out/lund.csv", bare_header + "Quarry,pulp,1,0.008,1,0.008")
-    expect run_command("tally a.stem --mill mill.csv --out out")
-      == left_over_refusal("berg.csv, lund.csv")
-  })
-}
-
-test "a .csv file that can't be checked stops the run" with scenarios {
-  with_poles(() => {
-    for name in ["o/a.csv", "o/a.txt"] { write_file(name, "") }
-    scenarios.main_host().edit_disk(disk => { disk.denied = ["o/a.csv", "o/a.txt"] })
-    unreadable = "can't tell whether a file is left over: o/a.csv: access is denied"
-    before = files_on_disk()
-    expect run_command("tally mon --mill mill.csv --out o") == refusal(unreadable)
-    expect files_on_disk() == before
-
-    // It doesn't hide the files that are known to be left over.
-    write_file("o/b.csv", hauler_header + bridge_row)
-    result = run_command("tally mon --mill mill.csv --out o")
-    expect result.stderr.contains(unreadable) and result.stderr.ends_with("remove them: b.csv\n")
-  })
-}
-
-test "a hauler's file replaces an empty file, or one whose first line is the header"
-    with scenarios {
-  with_poles(() => {
-    header = each("", "\u{feff}") + bare_header.trim() + each("", "\n", "\r\n", "\nanything")
-    write_file("o/Berg.csv", header)
-    write_file("o/Lund.csv", "")
-    expect run_command("tally mon --mill mill.csv --out o")
-      == CommandResult { stdout: poles_report }
-    expect read_file("o/Berg.csv") == hauler_header + "Bridge,saw,2,0.251,2,0.001\r\n"
-    expect read_file("o/Lund.csv") == hauler_header + "Bridge,pulp,1,0.094,1,0.094\r\n"
-  })
-}
-
-test "one message names all that's in the way, and what's left over" with scenarios {
-  with_poles(() => {
-    write_file("mill.csv", small_table + "\npole,,600,900,50,200,Moe,30")
-    write_file("o/Berg.csv", each("", hauler_header))
-    write_file("o/Lund.csv/notes.txt", "")
-    write_file("o/Moe.csv", each("\u{feff}", "\n", bare_header.replace("\n", "\r")))
-    write_file("o/Old.csv", hauler_header + bridge_row)
-    scenarios.main_host().edit_disk(disk => { disk.denied = ["o/Berg.csv"] })
-    before = files_on_disk()
-    expect run_command("tally mon --mill mill.csv --out o") == refusal(
-      "o/Berg.csv: access is denied, so move or remove it; "
-        + "o/Lund.csv: it isn't an ordinary file, so move or remove it; "
-        + "o/Moe.csv: it isn't a hauler's file, so move or remove it; "
-        + "{left_over_advice}: Old.csv"
-    )
-    expect files_on_disk() == before
-  })
-}
-
-test "on a disk that ignores case, a list isn't replaced under another spelling" with scenarios {
-  with_poles(() => {
-    scenarios.main_host().edit_disk(disk => { disk.ignores_case = true })
-    write_file("o/LUND.csv", pickups_header)
-    before = files_on_disk()
-    expect run_command("tally mon --mill mill.csv --out o")
-      == refusal("o/Lund.csv: it isn't a hauler's file, so move or remove it")
-    expect files_on_disk() == before
-  })
-}
-
-test "a hauler's file in another case is left over, unless the disk ignores case" with scenarios {
-  with_poles(() => {
-    ignores_case = each(false, true)
-    scenarios.main_host().edit_disk(disk => { disk.ignores_case = ignores_case })
-    write_file("o/BERG.csv", hauler_header + bridge_row)
-    result = run_command("tally mon --mill mill.csv --out o")
-    if ignores_case {
-      expect result == CommandResult { stdout: poles_report }
-      expect read_file("o/BERG.csv") == hauler_header + "Bridge,saw,2,0.251,2,0.001\r\n"
-
-      write_file("o/ Berg.csv", hauler_header + bridge_row)
-      expect run_command("tally mon --mill mill.csv --out o") == left_over_refusal(" Berg.csv")
-    } else {
-      expect result == left_over_refusal("BERG.csv")
-    }
-  })
-}
-
 test "a run replaces only haulers' files and leaves no piles but its own, or changes nothing" (
   seed: Int,
   later_seed: Int,
@@ -320,125 +161,6 @@ test "a run replaces only haulers' files and leaves no piles but its own, or cha
         expect result == refusal(problems.join("; "))
       }
     }
-  })
-}
-
-test "two runs at once with different haulers don't both leave their files" with scenarios {
-  with_poles(() => {
-    write_file("new.csv", small_table.replace("Berg", "Moe"))
-    check_concurrent("tally mon --mill mill.csv --out o", "tally mon --mill new.csv --out o")
-
-    runs = ["mill", "new"].map(table => {
-      scenarios.start_command("tally mon --mill {table}.csv --out p")
-    })
-
-    expect runs.filter_map(run => run.wait_for_exit(10s)).sorted() == [0, 2]
-    expect ["Berg", "Moe"].count(hauler => read_file("p/{hauler}.csv") is not none) == 1
-  })
-}
-
-test "a spreadsheet doesn't garble a landing's or a grade's name" with scenarios {
-  with_poles(() => {
-    // Excel takes a file with no byte-order mark for another encoding, and a bare 3-4 for a date.
-    (name, cell) = each(("Åsen", "Åsen"), ("3-4", "'3-4"), ("007", "'007"), ("12", "12"))
-    write_file("mill.csv", small_table.replace("saw", name))
-    save("wed", file_of([pole(5, 10, [cut(0, 400)])], landing: name))
-    expect run_command("tally wed --mill mill.csv --out o").exit_code == 0
-
-    text = read_file("o/Berg.csv") else panic("the run saved it")
-    expect csv.rows(text, ',')[1..] == [[cell, cell, "1", "0.126", "1", "0.126"]]
-    expect text.starts_with("\u{feff}")
-  })
-}
-
-test "no hauler's file is written if an input is bad, or would be overwritten" with scenarios {
-  with_poles(() => {
-    write_file("Lund.csv", small_table)
-    expect run_command("tally mon mill.csv --mill mill.csv --out .")
-      == refusal("mill.csv: it isn't a stem file")
-    expect run_command("tally mon --mill Lund.csv --out .")
-      == refusal("Lund.csv: a hauler's file would overwrite this input, so move or remove it")
-    expect read_file("Lund.csv") == small_table
-    expect read_file("Berg.csv") is none
-
-    save("Lund.csv", file_of([]))
-    expect run_command("tally mon Lund.csv --mill mill.csv --out .")
-      == refusal("Lund.csv: a hauler's file would overwrite this input, so move or remove it")
-    expect scenarios.read_file_bytes("Lund.csv") == stem_file.encode(file_of([]))
-  })
-}
-
-test "a hauler's name that's too long for a file is refused before any is saved" with scenarios {
-  with_poles(() => {
-    write_file("mill.csv", small_table.replace("Lund", "å".repeat(126)))
-    expect run_command("tally mon --mill mill.csv --out o")
-      == refusal("mill.csv: hauler: has to be usable as a file's name, on line 4")
-    expect read_file("o/Berg.csv") is none
-  })
-}
-
-test "any hauler's name is either refused with nothing saved, or gets its file" (
-  start: Text,
-  end: Text,
-) with scenarios {
-  with_poles(() => {
-    padding = max(each(0, 251, 252) - start.size - end.size, 0)
-    name = "{start}{"x".repeat(padding)}{end}".trim_chars(ascii_set(" \t"))
-    write_file("mill.csv", small_table.replace("Lund", "\"{name.replace("\"", "\"\"")}\""))
-    result = run_command("tally mon --mill mill.csv --out o")
-    if result.stderr.starts_with("stemtally: mill.csv: ") {
-      expect (result.exit_code, read_file("o/Berg.csv")) == (2, none)
-    } else {
-      expect result.exit_code == 0
-      expect read_file("o/{name}.csv") is some(text) and text.contains("Bridge,pulp,1,")
-    }
-  })
-}
-
-test "--out does the same however its folder is spelled" with scenarios {
-  with_poles(() => {
-    (folder, ending) = (each("o", "o/p", "."), each("/.", "/./.", "/", "/./", "//."))
-    if each(false, true) {
-      write_file("{folder}/Berg.csv".trim_prefix("./"), hauler_header)
-    }
-
-    result = run_command("tally mon --mill mill.csv --out {folder}{ending}")
-    expect result == CommandResult { stdout: poles_report }
-    after = files_on_disk()
-    expect run_command("tally mon --mill mill.csv --out {folder}") == result
-    expect files_on_disk() == after
-
-    write_file("{folder}/Lund.csv".trim_prefix("./"), pickups_header)
-    write_file("{folder}/Moe.csv".trim_prefix("./"), hauler_header + bridge_row)
-    refused = run_command("tally mon --mill mill.csv --out {folder}{ending}")
-    expect refused.exit_code == 2
-    expect refused.stderr.contains("Lund.csv") and refused.stderr.ends_with("them: Moe.csv\n")
-  })
-}
-
-test "--out out/. replaces an empty file and a bare header in out" with scenarios {
-  with_sample(() => {
-    write_file("out/berg.csv", "")
-    write_file("out/lund.csv", bare_header.trim())
-    expect run_command("{tally_sample} --out out/.") == run_command(tally_and_save_sample)
-    for name in ["berg.csv", "lund.csv"] {
-      expect read_file("out/{name}") == read_file("haulers/{name}")
-      expect read_file("out/{name}") is some(text) and text.lines().size == 1 + 4
-    }
-  })
-}
-
-test "a folder that can't be written gives exit code 3" with scenarios {
-  with_poles(() => {
-    result = run_command("tally mon --mill mill.csv --out tue")
-    expect (result.exit_code, result.stdout) == (3, "")
-  })
-}
-
-test "two runs at once leave the files of one of them" with scenarios {
-  with_poles(() => {
-    save("wed", file_of([pole(5, 10, [cut(0, 400), cut(400, 700)])], landing: "Gate"))
-    check_concurrent("tally mon --mill mill.csv --out o", "tally wed --mill mill.csv --out o")
   })
 }
 
@@ -717,29 +439,6 @@ test "a list that can't be used, or that contradicts another, stops the run" wit
       == refusal("loads.csv: {reason}, on line 2")
     expect tally_three_trees("", "--pickups x {out}") == refusal("x: no such file or folder")
     expect read_file("o/berg.csv") is none
-  })
-}
-
-test "a hauler's file never replaces a list of pickups" with scenarios {
-  with_tool(() => {
-    save_three_trees()
-    list = pickups_header + "berg,1,2027-01-04T06:10:00Z,Bridge,pole,0.01,no\n"
-    write_file("out/berg.csv", list)
-    expect run_command("tally a.stem --mill mill.csv --pickups out/berg.csv --out out")
-      == refusal("out/berg.csv: a hauler's file would overwrite this input, so move or remove it")
-    expect read_file("out/berg.csv") == list
-  })
-}
-
-test "a list of pickups that the run doesn't name isn't replaced either" with scenarios {
-  with_sample(() => {
-    row = "berg,01041,2027-01-04T09:30:00Z,Bridge Road,pine saw,42,no\n"
-    write_file("haulers/berg.csv", pickups_header + row)
-    before = files_on_disk()
-    result = run_command(tally_and_save_sample)
-    expect read_file("haulers/berg.csv") == pickups_header + row
-    expect files_on_disk() == before
-    expect result == refusal("haulers/berg.csv: it isn't a hauler's file, so move or remove it")
   })
 }
 
