@@ -3,7 +3,7 @@ import server/scenarios { CommandResult, run_command, write_file }
 import ../fixtures { calibration, cut, file_of, pole, small_table, table_header, thin_pine }
 import ../main { with_tool }
 import ../stem_file
-import ./setup { refusal, save, save_two_logs, with_poles }
+import ./setup { files_on_disk, refusal, save, save_two_landings, save_two_logs, with_poles }
 
 test "one input that can't be used stops the whole tally" with scenarios {
   with_poles(() => {
@@ -49,5 +49,27 @@ test "empty rows in the table are skipped, and still count as lines" with scenar
     write_file("mill.csv", "{table_header}{cleared}{pulp}{cleared},,,,,,moe,\n")
     expect run_command("tally a.stem --mill mill.csv")
       == refusal("mill.csv: grade: can't be blank, on line 5")
+  })
+}
+
+test "calibrations in two files that contradict each other stop the tally" with scenarios {
+  with_tool(() => {
+    save_two_landings()
+    save("c.stem", file_of([], [calibration(5, 1050, length: 1024)], machine: 7, saved: 30))
+    save("d.stem", file_of([], [calibration(5, 1051, length: 1024)], machine: 7, saved: 21))
+    expect run_command("tally a.stem c.stem d.stem --mill mill.csv")
+      == refusal("d.stem: machine 7 has two different calibrations at 1970-01-01T00:00:05.000Z")
+  })
+}
+
+test "a later file that's cut short stops the tally, with nothing saved" with scenarios {
+  with_tool(() => {
+    save_two_landings()
+    whole = scenarios.read_file_bytes("b.stem") else panic("it was just saved")
+    write_file("torn.stem", whole[..60])
+    before = files_on_disk()
+    expect run_command("tally a.stem torn.stem --mill mill.csv --out out")
+      == refusal("torn.stem: it's damaged or incomplete: its checksum is wrong")
+    expect files_on_disk() == before
   })
 }

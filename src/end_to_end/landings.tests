@@ -3,8 +3,9 @@ import server/scenarios { CommandResult, read_file, run_command, write_file }
 import ../fixtures { cut, pickups_header, table_header, thin_pine }
 import ../main { with_tool }
 import ../stems { Site, StemFile, Tree }
-import ./setup { files_on_disk, hauler_header, no_tree_refusal, refusal, save, six_oclock }
-import ./setup { tally_and_save_sample, tally_sample, tally_with_pickups, with_sample }
+import ./setup { files_on_disk, hauler_header, left_over_refusal, no_tree_refusal, refusal, save }
+import ./setup { save_two_landings, six_oclock, tally_and_save_sample, tally_sample }
+import ./setup { tally_with_pickups, with_sample }
 
 // Saves a.stem, which has trees at Bridge, Gate and Ford. Two logs at Gate overlap.
 fn save_three_landings() {
@@ -180,5 +181,46 @@ test "--landing never drops another landing's piles from a hauler's file" with s
         + "Bridge,pole,3,0.025,2,0.005\r\n"
         + "Ford,pole,1,0.006,1,0.006\r\n"
         + "Gate,pole,2,0.017,1,0.017\r\n"
+  })
+}
+
+test "a hauler with no pile at the named landing gets a file, which can be left over"
+    with scenarios {
+  with_tool(() => {
+    save_two_landings()
+    command = "tally a.stem --landing Gate --out out --mill"
+    stdout = """
+      Landing  Grade  Hauler  Logs     m³  Loads  Last load m³
+      Gate     pulp   moe        2  0.017      1         0.017
+      Total                      2  0.017      1
+
+      """
+    expect run_command("{command} mill.csv") == CommandResult { stdout }
+    expect read_file("out/berg.csv") == hauler_header + "Bridge,pole,3,0.025,2,0.005\r\n"
+    expect read_file("out/moe.csv") == hauler_header + "Gate,pulp,2,0.017,1,0.017\r\n"
+
+    old_table = read_file("mill.csv") else panic("it was just saved")
+    write_file("new.csv", old_table.replace("berg", "lund"))
+    before = files_on_disk()
+    expect run_command("{command} new.csv") == left_over_refusal("berg.csv")
+    expect files_on_disk() == before
+  })
+}
+
+test "a tree that a later file moves leaves the named landing, and is listed" with scenarios {
+  with_tool(() => {
+    save_two_landings()
+    stdout = """
+      Landing  Grade  Hauler  Logs     m³  Loads  Last load m³
+      Bridge   pole   berg       1  0.008      1         0.008
+      Total                      1  0.008      1
+
+      Repeated with changes, and counted as last saved: 1 tree
+      Machine  Tree
+            7     1
+
+      """
+    expect run_command("tally b.stem a.stem --mill mill.csv --landing Bridge")
+      == CommandResult { exit_code: 1, stdout }
   })
 }

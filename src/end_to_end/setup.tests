@@ -3,7 +3,7 @@ import server/scenarios { CommandResult, run_command, write_file }
 import ../fixtures { cut, file_of, pole, small_table, table_header, thin_pine }
 import ../main { with_tool }
 import ../stem_file
-import ../stems { StemFile, Time }
+import ../stems { Site, StemFile, Time, Tree }
 
 pub fn save(name: Str, file: StemFile) { write_file(name, stem_file.encode(file)) }
 
@@ -49,6 +49,21 @@ pub fn save_two_logs() {
   tree = thin_pine(1, 10, [cut(0, 300), cut(300, 600)])
   save("a.stem", file_of([tree], machine: 7, saved: 28))
   write_file("mill.csv", table_header + "pulp,,290,510,60,600,moe,40\n")
+}
+
+// Saves a table, and a.stem, which has two pines for berg at Bridge and a birch for moe at Gate.
+// It also saves b.stem, a later file that moves the first pine to Gate.
+pub fn save_two_landings() {
+  two = [cut(0, 300), cut(300, 600)]
+  (first, second) = (thin_pine(1, 10, two), thin_pine(2, 10, [cut(0, 300)]))
+  birch = Tree { ..thin_pine(3, 10, two), species: :birch }
+  ridge = Site { name: "Ridge", landing: "Bridge", trees: [first, second] }
+  marsh = Site { name: "Marsh", landing: "Gate", trees: [birch] }
+  moved = Site { ..marsh, trees: [first] }
+  save("a.stem", StemFile { machine: 7, saved: 24, calibrations: [], sites: [ridge, marsh] })
+  save("b.stem", StemFile { machine: 7, saved: 4100, calibrations: [], sites: [moved] })
+  rows = "pole,pine,290,310,50,100,berg,0.02\npulp,birch,290,510,60,600,moe,40\n"
+  write_file("mill.csv", table_header + rows)
 }
 
 pub const six_oclock: Time = 1_799_042_400  // 2027-01-04T06:00:00Z
