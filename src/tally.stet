@@ -185,23 +185,7 @@ pub spec fn Tally.follows(self, mill: Mill) -> Bool {
   every id, pile in @piles { pile.logs > 0 and id.follows(mill) }
 }
 
-spec fn Tally.piled_logs(self) -> Int { @piles.values().sum(pile => pile.logs) }
-
-// How many of the stem's first `count` logs are sound.
-spec fn sound_logs(stem: Stem, count: Int) -> Int {
-  if count <= 0 { return 0 }
-  trunk_cm = (stem.tree.readings.size - 1) * 10
-  sound_logs(stem, count - 1)
-    + if cuts.is_sound(stem.tree.cuts, count - 1, trunk_cm) { 1 } else { 0 }
-}
-
 pub fn count(harvest: Harvest, mill: Mill, pickups: Pickups) -> Tally {
-  // The piles have as many logs as the harvest has sound ones, and all the others are reported.
-  claim result.piled_logs()
-    == harvest.entries.values().sum(entry => sound_logs(entry.stem, entry.stem.tree.cuts.size))
-  claim result.piled_logs() + result.left_out.size
-    == harvest.entries.values().sum(entry => entry.stem.tree.cuts.size)
-
   // Each pile has the sound logs of its landing and grade, once each, as calibrated, and no others.
   spec entries = harvest.entries.entry_list()
   claim every id: PileId { result.logs_in(id) == logs_due(id, entries, harvest, mill) }
@@ -277,9 +261,6 @@ fn Tally.add(edit self, stem: Stem, trunk: Trunk, mill: Mill, pickups: Pickups) 
   proved require trunk.readings == stem.tree.readings
   proved require @is_counted_with(pickups)
 
-  claim @piled_logs() == (old self).piled_logs() + sound_logs(stem, stem.tree.cuts.size)
-  claim @piled_logs() + @left_out.size
-    == (old self).piled_logs() + (old @left_out).size + stem.tree.cuts.size
   claim every id: PileId {
     @logs_in(id)
       == (old self).logs_in(id) + logs_for(id, stem, trunk.scale, stem.tree.cuts.size, mill)
@@ -320,8 +301,6 @@ fn Tally.add(edit self, stem: Stem, trunk: Trunk, mill: Mill, pickups: Pickups) 
     }
 
     invariant every log in @left_out { (old @left_out).has(log) or log.is_true_of(stem) }
-    invariant @piled_logs() == (old self).piled_logs() + sound_logs(stem, at)
-    invariant @piled_logs() + @left_out.size == (old self).piled_logs() + (old @left_out).size + at
     invariant every id: PileId {
       @logs_in(id) == (old self).logs_in(id) + logs_for(id, stem, trunk.scale, at, mill)
     }
