@@ -1,4 +1,9 @@
-// Sorts every log of a harvest into a pile, or into the list of those that are left out.
+// Judges and grades every log of a harvest. A sound log goes in the pile for its landing and grade,
+// and a faulty one in the list of those that are left out.
+//
+// It also applies half of the emptying rule, since only it sees when each tree was measured: a pile
+// keeps the volume that was measured after its latest emptying. The other half is in stock.stet,
+// which takes just the later pickups off that volume.
 import ./cuts { Fault }
 import ./harvest { Entry, Harvest, Stem, TreeId }
 import ./mill { Grade, Mill }
@@ -65,9 +70,17 @@ pub data Tally {
   landings: Set<Text> = Set(),  // Each one that has a tree, even if it has no pile.
 }
 
-spec fn Tally.logs_in(self, id: PileId) -> Int { @piles.get(id)?.logs else 0 }
-spec fn Tally.volume_in(self, id: PileId) -> Int { @piles.get(id)?.volume else 0 }
-spec fn Tally.volume_since_in(self, id: PileId) -> Int { @piles.get(id)?.volume_since else 0 }
+// The amounts that a Pile adds up. One claim covers all three.
+type Amount = logs | volume | volume_since
+
+spec fn Tally.amount_in(self, id: PileId, amount: Amount) -> Int {
+  pile = @piles.get(id) else return 0
+  match amount {
+    :logs => pile.logs
+    :volume => pile.volume
+    :volume_since => pile.volume_since
+  }
+}
 
 // Each pile has its latest emptying among these pickups.
 pub spec fn Tally.is_counted_with(self, pickups: Pickups) -> Bool {
@@ -83,9 +96,10 @@ pub spec fn Tally.has_distinct_names(self) -> Bool {
   }
 }
 
-spec fn is_sound(tree: Tree, at: Int) -> Bool {
-  cuts.is_sound(tree.cuts, at, (tree.readings.size - 1) * 10)
-}
+// The measured trunk ends at its last diameter, and the diameters are 10 cm apart.
+spec fn trunk_cm(tree: Tree) -> Int { (tree.readings.size - 1) * 10 }
+
+spec fn is_sound(tree: Tree, at: Int) -> Bool { cuts.is_sound(tree.cuts, at, trunk_cm(tree)) }
 
 // The log is sound, and has this pile's landing and grade.
 spec fn belongs(id: PileId, stem: Stem, scale: Scale, at: Int, mill: Mill) -> Bool {
@@ -94,49 +108,44 @@ spec fn belongs(id: PileId, stem: Stem, scale: Scale, at: Int, mill: Mill) -> Bo
     and id.grade == grade_of(stem.tree, scale, stem.tree.cuts[at], mill)
 }
 
-// What the stem's first `count` logs add to a pile.
-spec fn logs_for(id: PileId, stem: Stem, scale: Scale, count: Int, mill: Mill) -> Int {
-  range_list(0, count).count(at => belongs(id, stem, scale, at, mill))
+// What one of a pile's own logs adds to it.
+spec fn due_from_log(
+  id: PileId,
+  amount: Amount,
+  tree: Tree,
+  scale: Scale,
+  cut: Cut,
+  pickups: Pickups,
+) -> Int {
+  volume = volume_of(tree.readings, scale, cut)
+  match amount {
+    :logs => 1
+    :volume => volume
+    :volume_since => if pickups.spares(id.name(), tree.measured) { volume } else { 0 }
+  }
 }
 
-spec fn volume_for(id: PileId, stem: Stem, scale: Scale, count: Int, mill: Mill) -> Int {
+// What the stem's first `count` logs add to a pile.
+spec fn due_from_stem(
+  id: PileId,
+  amount: Amount,
+  stem: Stem,
+  scale: Scale,
+  count: Int,
+  mill: Mill,
+  pickups: Pickups,
+) -> Int {
   range_list(0, count).sum(at => if belongs(id, stem, scale, at, mill) {
-    volume_of(stem.tree.readings, scale, stem.tree.cuts[at])
+    due_from_log(id, amount, stem.tree, scale, stem.tree.cuts[at], pickups)
   } else {
     0
   })
 }
 
 // What all of these trees add to a pile, each under its own calibration.
-spec fn logs_due(
+spec fn due(
   id: PileId,
-  entries: [MapEntry<TreeId, Entry>],
-  harvest: Harvest,
-  mill: Mill,
-) -> Int {
-  entries.sum(entry => {
-    stem = entry.value.stem
-    scale = scale_of(harvest.calibration_for(stem))
-    logs_for(id, stem, scale, stem.tree.cuts.size, mill)
-  })
-}
-
-spec fn volume_due(
-  id: PileId,
-  entries: [MapEntry<TreeId, Entry>],
-  harvest: Harvest,
-  mill: Mill,
-) -> Int {
-  entries.sum(entry => {
-    stem = entry.value.stem
-    scale = scale_of(harvest.calibration_for(stem))
-    volume_for(id, stem, scale, stem.tree.cuts.size, mill)
-  })
-}
-
-// The same for just the trees that were measured after all of the pile's emptyings.
-spec fn volume_spared(
-  id: PileId,
+  amount: Amount,
   entries: [MapEntry<TreeId, Entry>],
   harvest: Harvest,
   mill: Mill,
@@ -145,8 +154,7 @@ spec fn volume_spared(
   entries.sum(entry => {
     stem = entry.value.stem
     scale = scale_of(harvest.calibration_for(stem))
-    is_spared = pickups.spares(id.name(), stem.tree.measured)
-    if is_spared { volume_for(id, stem, scale, stem.tree.cuts.size, mill) } else { 0 }
+    due_from_stem(id, amount, stem, scale, stem.tree.cuts.size, mill, pickups)
   })
 }
 
@@ -156,7 +164,7 @@ spec fn LeftOut.is_true_of(self, stem: Stem) -> Bool {
     and @site == stem.site
     and @landing == stem.landing
     and stem.tree.cuts.get(@at) == @cut
-    and cuts.has_fault(stem.tree.cuts, @at, (stem.tree.readings.size - 1) * 10, @fault)
+    and cuts.has_fault(stem.tree.cuts, @at, trunk_cm(stem.tree), @fault)
 }
 
 spec fn Tally.times_reported(self, tree: TreeId, at: Int) -> Int {
@@ -187,15 +195,10 @@ pub spec fn Tally.follows(self, mill: Mill) -> Bool {
 
 pub fn count(harvest: Harvest, mill: Mill, pickups: Pickups) -> Tally {
   // Each pile has the sound logs of its landing and grade, once each, as calibrated, and no others.
-  spec entries = harvest.entries.entry_list()
-  claim every id: PileId { result.logs_in(id) == logs_due(id, entries, harvest, mill) }
-  claim every id: PileId {
-    result.volume_in(id) == volume_due(id, entries, harvest, mill)
-  }
-
   // An emptying removes the wood that was measured up to its second, and none that came later.
-  claim every id: PileId {
-    result.volume_since_in(id) == volume_spared(id, entries, harvest, mill, pickups)
+  spec entries = harvest.entries.entry_list()
+  claim every id: PileId, amount: Amount {
+    result.amount_in(id, amount) == due(id, amount, entries, harvest, mill, pickups)
   }
 
   claim result.is_counted_with(pickups)
@@ -218,19 +221,9 @@ pub fn count(harvest: Harvest, mill: Mill, pickups: Pickups) -> Tally {
 
   var tally = Tally {}
   for id, entry in harvest.entries {
-    invariant every pile: PileId {
-      tally.logs_in(pile) + logs_due(pile, _rest.entry_list(), harvest, mill)
-        == logs_due(pile, entries, harvest, mill)
-    }
-
-    invariant every pile: PileId {
-      tally.volume_in(pile) + volume_due(pile, _rest.entry_list(), harvest, mill)
-        == volume_due(pile, entries, harvest, mill)
-    }
-
-    invariant every pile: PileId {
-      tally.volume_since_in(pile) + volume_spared(pile, _rest.entry_list(), harvest, mill, pickups)
-        == volume_spared(pile, entries, harvest, mill, pickups)
+    invariant every pile: PileId, amount: Amount {
+      tally.amount_in(pile, amount) + due(pile, amount, _rest.entry_list(), harvest, mill, pickups)
+        == due(pile, amount, entries, harvest, mill, pickups)
     }
 
     invariant tally.is_counted_with(pickups)
@@ -261,23 +254,10 @@ fn Tally.add(edit self, stem: Stem, trunk: Trunk, mill: Mill, pickups: Pickups) 
   proved require trunk.readings == stem.tree.readings
   proved require @is_counted_with(pickups)
 
-  claim every id: PileId {
-    @logs_in(id)
-      == (old self).logs_in(id) + logs_for(id, stem, trunk.scale, stem.tree.cuts.size, mill)
-  }
-
-  claim every id: PileId {
-    @volume_in(id)
-      == (old self).volume_in(id) + volume_for(id, stem, trunk.scale, stem.tree.cuts.size, mill)
-  }
-
-  claim every id: PileId {
-    @volume_since_in(id) - (old self).volume_since_in(id)
-      == if pickups.spares(id.name(), stem.tree.measured) {
-        @volume_in(id) - (old self).volume_in(id)
-      } else {
-        0
-      }
+  claim every id: PileId, amount: Amount {
+    @amount_in(id, amount)
+      == (old self).amount_in(id, amount)
+        + due_from_stem(id, amount, stem, trunk.scale, stem.tree.cuts.size, mill, pickups)
   }
 
   claim @is_counted_with(pickups)
@@ -301,23 +281,13 @@ fn Tally.add(edit self, stem: Stem, trunk: Trunk, mill: Mill, pickups: Pickups) 
     }
 
     invariant every log in @left_out { (old @left_out).has(log) or log.is_true_of(stem) }
-    invariant every id: PileId {
-      @logs_in(id) == (old self).logs_in(id) + logs_for(id, stem, trunk.scale, at, mill)
-    }
-
-    invariant every id: PileId {
-      @volume_in(id) == (old self).volume_in(id) + volume_for(id, stem, trunk.scale, at, mill)
+    invariant every id: PileId, amount: Amount {
+      @amount_in(id, amount)
+        == (old self).amount_in(id, amount)
+          + due_from_stem(id, amount, stem, trunk.scale, at, mill, pickups)
     }
 
     invariant @is_counted_with(pickups)
-    invariant every id: PileId {
-      @volume_since_in(id) - (old self).volume_since_in(id)
-        == if pickups.spares(id.name(), stem.tree.measured) {
-          @volume_in(id) - (old self).volume_in(id)
-        } else {
-          0
-        }
-    }
 
     match judge(stem, trunk, at, mill) {
       :left_out(fault) => @left_out.push(LeftOut {
