@@ -4,8 +4,8 @@ import unicode
 import ./empty_rows
 import ./stems { Species }
 import ./trunk { Dimensions }
+import ./volumes { CubicMeters }
 
-pub type CubicMeters = Decimal(6)  // So its units are cubic centimeters.
 pub type Load = CubicMeters where it > 0, "has to be more than 0"
 type Limit = Int where it >= 0, "can't be negative"
 type GradeName = Text where not it.is_blank(), "can't be blank"

@@ -4,6 +4,7 @@ import time
 import ./empty_rows
 import ./mill { no_grade }
 import ./pickups { Pickup, PickupLiters, PileName, Second, Waybill }
+import ./volumes { CubicMeters }
 
 pub data Row { line: Int, waybill: Waybill, pickup: Pickup }
 pub data BadList { message: Text }
@@ -81,11 +82,9 @@ fn read_time(text: Str) -> Second? {
   moment.seconds() - if is_leap_second { 1 } else { 0 }
 }
 
-type CubicMeters = Decimal(3)  // So its units are liters.
-
 fn read_liters(text: Str) -> PickupLiters? {
   // `read` also takes a sign, an exponent and further decimals that are 0.
   (_, decimals) = text.cut('.')
   if not text.bytes.all(c => c is '0'..='9' | '.') or (decimals?.size else 0) > 3 { return none }
-  PickupLiters.of((try CubicMeters.read(text)).units)
+  PickupLiters.of((try CubicMeters.read(text)).whole_liters())
 }

@@ -79,7 +79,7 @@ test "any other time is refused" {
 
 test "a volume is from 0 to 9999, with at most three decimals" {
   for (text, liters) in [("0", 0), (".001", 1), ("042.0", 42_000), ("9999.000", 9_999_000)] {
-    expect pickup_with("volume_m3", text).liters == liters
+    expect pickup_with("volume_m3", text).liters == volumes.Liters(liters)
   }
 
   for text in ["", ".", "9999.001", "-1", "+1", "1.0000", "0.0001", "1e2", "1..2", "\"1,5\""] {

@@ -1,4 +1,5 @@
 // Merges the haulers' lists of pickups, so that each pickup is held once however often it's sent.
+import ./volumes { Liters }
 
 // How a list names a pile, which needn't exist. The ungraded pile has no grade.
 pub data PileName { landing: Text, grade: Text? }
@@ -28,7 +29,7 @@ pub proof fn only_zeros_are_ignored(a: Waybill, b: Waybill) {
 }
 
 pub type Second = Int  // Counted as a tree's time is, but it may be outside a stem file's range.
-pub type PickupLiters = Int where 0 <= it <= 9_999_000
+pub type PickupLiters = Liters where 0 <= it <= 9_999_000
 
 pub data Pickup { at: Second, pile: PileName, liters: PickupLiters, is_emptying: Bool }
 

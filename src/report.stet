@@ -8,7 +8,7 @@ import ./pickups { PileName }
 import ./stems { Cut }
 import ./stock { Problem, Stock, Waiting }
 import ./tally { LeftOut, PileId }
-import ./trunk { Volume, nearest_liters }
+import ./volumes { CubicCm, Liters, nearest_liters }
 
 pub fn text(listing: Listing) -> Text {
   Listing { stock, left_out, revised } = listing
@@ -20,11 +20,11 @@ pub fn text(listing: Listing) -> Text {
 }
 
 // Shows a volume in cubic meters, to the nearest liter.
-pub fn cubic_meters(volume: Volume) -> Text { liters_as_cubic_meters(nearest_liters(volume)) }
+pub fn cubic_meters(volume: CubicCm) -> Text { liters_as_cubic_meters(nearest_liters(volume)) }
 
-fn liters_as_cubic_meters(liters: Int) -> Text {
+fn liters_as_cubic_meters(liters: Liters) -> Text {
   sign = if liters < 0 { "-" } else { "" }
-  "{sign}{liters.abs() / 1000}.{(liters.abs() % 1000).zero_pad(3)}"
+  "{sign}{Int(liters).abs() / 1000}.{(Int(liters).abs() % 1000).zero_pad(3)}"
 }
 
 // Orders the piles by landing and then by grade, with a landing's ungraded pile last.

@@ -2,17 +2,17 @@
 import ./mill { Load, Mill }
 import ./pickups { Pickup, Pickups, PileName, Second, is_since }
 import ./tally { Pile, PileId, Tally }
-import ./trunk { Volume, liter, nearest_liters }
+import ./volumes { CubicCm, Liters, nearest_liters }
 
 // A pile that has a pickup has no number of logs, since a waybill doesn't count them.
-pub data Waiting { logs: Int?, volume: Volume }
+pub data Waiting { logs: Int?, volume: CubicCm }
 
 pub type Problem = no_such_pile | more_hauled_than_cut | gap_far_below_zero
 
-// One row of the account. Its volumes are in liters.
-pub data Balance { waybills: Size, cut: Int, hauled: Int, waiting: Int, problem: Problem? }
+// One row of the account.
+pub data Balance { waybills: Size, cut: Liters, hauled: Liters, waiting: Liters, problem: Problem? }
 
-pub fn Balance.gap(self) -> Int { @cut - @hauled - @waiting }
+pub fn Balance.gap(self) -> Liters { @cut - @hauled - @waiting }
 
 pub data Stock { piles: Map<PileId, Waiting>, account: Map<PileName, Balance> }
 
@@ -22,16 +22,20 @@ pub spec fn Stock.follows(self, mill: Mill) -> Bool {
   every id, _ in @piles { id.follows(mill) }
 }
 
+// The claims convert by these, and not by volumes.stet, so that they check its conversions too.
+spec fn as_cubic_cm(volume: Liters) -> Int { Int(volume) * 1000 }
+spec fn rounded_to_liters(volume: CubicCm) -> Liters { Liters((volume + 500) / 1000) }
+
 spec fn is_named(name: PileName, pickups: Pickups) -> Bool {
   any _, pickup in pickups.by_waybill { pickup.pile == name }
 }
 
-spec fn hauled_from(name: PileName, pickups: Pickups) -> Int {
+spec fn hauled_from(name: PileName, pickups: Pickups) -> Liters {
   pickups.by_waybill.values().filter(pickup => pickup.pile == name).sum(pickup => pickup.liters)
 }
 
 // The same for just the pickups that were made after all of the pile's emptyings.
-spec fn hauled_lately(name: PileName, pickups: Pickups) -> Int {
+spec fn hauled_lately(name: PileName, pickups: Pickups) -> Liters {
   pickups.by_waybill.values()
     .filter(pickup => pickup.pile == name)
     .sum(pickup => if pickups.spares(name, pickup.at) { pickup.liters } else { 0 })
@@ -42,7 +46,7 @@ spec fn is_waiting(shown: Waiting?, id: PileId, pile: Pile, pickups: Pickups) ->
   if not is_named(id.name(), pickups) {
     shown is some(whole) and whole.logs == pile.logs and whole.volume == pile.volume
   } else if left > 0 {
-    shown is some(rest) and rest.logs is none and rest.volume == left * 1000
+    shown is some(rest) and rest.logs is none and rest.volume == as_cubic_cm(left)
   } else {
     shown is none
   }
@@ -50,11 +54,12 @@ spec fn is_waiting(shown: Waiting?, id: PileId, pile: Pile, pickups: Pickups) ->
 
 spec fn Balance.is_true_of(self, id: PileId, pile: Pile, pickups: Pickups) -> Bool {
   left = liters_left(id, pile, pickups)
-  @cut == (pile.volume + 500) / 1000
+  one_cubic_meter = Liters(1000)
+  @cut == rounded_to_liters(pile.volume)
     and @waiting == max(left, 0)
     and if left < 0 {
       @problem is some(:more_hauled_than_cut)
-    } else if @gap() < -1000 and 10 * @gap() < -@cut {
+    } else if @gap() < -one_cubic_meter and 10 * @gap() < -@cut {
       @problem is some(:gap_far_below_zero)
     } else {
       @problem is none
@@ -66,8 +71,8 @@ spec fn Balance.has_no_pile(self) -> Bool {
 }
 
 // The sum for what's waiting, before it's stopped at zero.
-spec fn liters_left(id: PileId, pile: Pile, pickups: Pickups) -> Int {
-  (pile.volume_since + 500) / 1000 - hauled_lately(id.name(), pickups)
+spec fn liters_left(id: PileId, pile: Pile, pickups: Pickups) -> Liters {
+  rounded_to_liters(pile.volume_since) - hauled_lately(id.name(), pickups)
 }
 
 pub fn Stock.new(tally: Tally, pickups: Pickups) -> Stock {
@@ -91,8 +96,9 @@ pub fn Stock.new(tally: Tally, pickups: Pickups) -> Stock {
 
   // No wood vanishes: what was cut since the emptying is shown or hauled, but for half a liter.
   claim every id, pile in tally.piles {
+    half_a_liter = as_cubic_cm(1) / 2
     shown = result.piles.get(id)?.volume else 0
-    shown + hauled_lately(id.name(), pickups) * 1000 > pile.volume_since - 500
+    shown + as_cubic_cm(hauled_lately(id.name(), pickups)) > pile.volume_since - half_a_liter
   }
 
   // A row that shows no problem accounts for little more wood than was ever cut.
@@ -145,7 +151,7 @@ pub fn Stock.new(tally: Tally, pickups: Pickups) -> Stock {
       prove is_named(id.name(), pickups) and balance.is_true_of(id, pile, pickups)
       account[id.name()] = balance
       if balance.waiting > 0 {
-        piles[id] = Waiting { logs: none, volume: balance.waiting * liter }
+        piles[id] = Waiting { logs: none, volume: balance.waiting.cubic_cm() }
       }
     } else {
       piles[id] = Waiting { logs: pile.logs, volume: pile.volume }
@@ -155,7 +161,7 @@ pub fn Stock.new(tally: Tally, pickups: Pickups) -> Stock {
   Stock { piles, account }
 }
 
-const gap_allowed_liters = 1000  // How far below zero any pile's Gap may be.
+const gap_allowed: Liters = 1000  // How far below zero any pile's Gap may be.
 
 fn balance_of(pile: Pile, own: [Pickup]) -> Balance {
   hauled_since =
@@ -173,7 +179,7 @@ fn balance_of(pile: Pile, own: [Pickup]) -> Balance {
     row.problem = :no_such_pile
   } else if left < 0 {
     row.problem = :more_hauled_than_cut
-  } else if -row.gap() > max(gap_allowed_liters, row.cut / 10) {
+  } else if -row.gap() > max(gap_allowed, row.cut / 10) {
     row.problem = :gap_far_below_zero
   }
 
@@ -193,19 +199,20 @@ pub proof fn order_changes_nothing(a: Pickups, b: Pickups, name: PileName) {
 }
 
 // All the loads but the last are full.
-pub data Loads { count: Int, last: Volume }
+pub data Loads { count: Int, last: CubicCm }
 
 pub fn Waiting.loads(self, capacity: Load) -> Loads {
   // Nothing is left behind, no truck is overloaded, and none goes empty.
+  spec capacity_cubic_cm = capacity.units
   claim if @volume == 0 {
     result.count == 0 and result.last == 0
   } else {
     result.count >= 1
-      and (result.count - 1) * capacity.units + result.last == @volume
-      and 0 < result.last <= capacity.units
+      and (result.count - 1) * capacity_cubic_cm + result.last == @volume
+      and 0 < result.last <= capacity_cubic_cm
   }
 
   if @volume == 0 { return Loads { count: 0, last: 0 } }
-  earlier_loads = (@volume - 1) / capacity.units
-  Loads { count: earlier_loads + 1, last: @volume - earlier_loads * capacity.units }
+  earlier_loads = (@volume - 1) / capacity.cubic_cm()
+  Loads { count: earlier_loads + 1, last: @volume - earlier_loads * capacity.cubic_cm() }
 }

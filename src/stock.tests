@@ -16,7 +16,7 @@ test "pickups are taken off the volume cut, to the nearest liter" {
 }
 
 test "a pile with nothing waiting is left out, and one more liter is a problem" {
-  liters = each(377, 378)
+  liters = Liters(each(377, 378))
   stock = stock_after([pickup(40, liters)])
   expect stock.piles.is_empty() and stock.account[saw_pile].waiting == 0
   expect stock.has_problem() == (liters == 378)
@@ -38,7 +38,7 @@ test "a pickup that names no pile is a problem, and touches no other" {
     == [Balance { waybills: 1, cut: 0, hauled: 0, waiting: 0, problem: :no_such_pile }]
 }
 
-fn loads_for(volume: Volume) -> Loads { Waiting { logs: none, volume }.loads(40) }
+fn loads_for(volume: CubicCm) -> Loads { Waiting { logs: none, volume }.loads(40) }
 
 test "a pile needs another load only when the last one is full" {
   expect loads_for(0) == Loads { count: 0, last: 0 }

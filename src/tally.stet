@@ -9,7 +9,8 @@ import ./harvest { Entry, Harvest, Stem, TreeId }
 import ./mill { Grade, Mill }
 import ./pickups { Pickups, PileName, Second, is_since }
 import ./stems { Cut, Name, Scale, Tree }
-import ./trunk { Dimensions, Trunk, Volume, length_of, scale_of, taper, top_of, volume_of }
+import ./trunk { Dimensions, Trunk, length_of, scale_of, taper, top_of, volume_of }
+import ./volumes { CubicCm }
 
 // A sound log that no row of the table takes has no grade.
 pub type Verdict = left_out(Fault) | counted(dimensions: Dimensions, grade: Grade?)
@@ -56,9 +57,9 @@ pub fn PileId.name(self) -> PileName {
 // All that was cut for a pile, whether or not it has been hauled.
 pub data Pile {
   logs: Int = 0,
-  volume: Volume = 0,
-  emptied: Second? = none,   // Its latest emptying.
-  volume_since: Volume = 0,  // What was measured after that, or all of it if there was none.
+  volume: CubicCm = 0,
+  emptied: Second? = none,    // Its latest emptying.
+  volume_since: CubicCm = 0,  // What was measured after that, or all of it if there was none.
 } where volume_since <= volume
 
 pub data LeftOut { tree: TreeId, site: Name, landing: Name, at: Size, cut: Cut, fault: Fault }

@@ -2,15 +2,11 @@
 // from each reading to the next. Positions are as the machine measured them, and sizes are
 // calibrated. The arithmetic is in integers, and each size is rounded once, at the end.
 import ./stems { Calibration, Cut, Reading, Readings, Scale, Tree, step_cm }
-
-pub type Volume = Int where it >= 0  // Cubic centimeters.
-pub const liter = 1000
-
-pub fn nearest_liters(volume: Volume) -> Int { (volume + liter / 2) / liter }
+import ./volumes { CubicCm }
 
 // The length and the diameter are rounded down, so that rounding never lifts a log to a grade's
 // minimum.
-pub data Dimensions { length_cm: Int, top_mm: Int, volume: Volume }
+pub data Dimensions { length_cm: Int, top_mm: Int, volume: CubicCm }
 
 pub type Trunk { pub readonly readings: Readings, pub readonly scale: Scale }
 
@@ -98,7 +94,7 @@ pub fn Trunk.measure(self, cut: Cut) -> Dimensions {
 
 // Adds up the pieces between readings. Each is a cone with its tip cut off, so with diameters a and
 // b its volume is length * (a² + ab + b²) * π / 12.
-fn Trunk.volume(self, cut: Cut) -> Volume {
+fn Trunk.volume(self, cut: Cut) -> CubicCm {
   require cut.start < cut.end <= @end()
 
   claim result == volume_of(@readings, @scale, cut)
