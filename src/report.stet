@@ -70,7 +70,7 @@ fn account_table(stock: Stock) -> Text {
   ]
   for name in stock.account.keys().sorted_by(name => sort_key(name)) {
     row = stock.account[name]
-    volumes = [row.cut, row.hauled, row.waiting, row.gap()].map(liters_as_cubic_meters)
+    volumes = [row.volume_cut, row.hauled, row.waiting, row.gap()].map(liters_as_cubic_meters)
     problem = row.problem.map(describe_problem) else "-"
     rows.push([name.landing, name.grade else no_grade] + volumes + [problem])
   }

@@ -1,4 +1,7 @@
 // Takes the pickups off a tally's piles, which leaves what's waiting, and accounts for them.
+//
+// It applies half of the emptying rule: only the pickups after a pile's latest emptying come off.
+// The other half is in tally.stet, which has worked out the volume that was measured since then.
 import ./mill { Load, Mill }
 import ./pickups { Pickup, Pickups, PileName, Second, is_since }
 import ./tally { Pile, PileId, Tally }
@@ -10,9 +13,15 @@ pub data Waiting { logs: Int?, volume: CubicCm }
 pub type Problem = no_such_pile | more_hauled_than_cut | gap_far_below_zero
 
 // One row of the account.
-pub data Balance { waybills: Size, cut: Liters, hauled: Liters, waiting: Liters, problem: Problem? }
+pub data Balance {
+  waybills: Size,
+  volume_cut: Liters,  // All that was cut for the pile, whether or not it has been emptied.
+  hauled: Liters,      // All of its pickups, likewise.
+  waiting: Liters,     // What's left, counting from its latest emptying. It's never below zero.
+  problem: Problem?,
+}
 
-pub fn Balance.gap(self) -> Liters { @cut - @hauled - @waiting }
+pub fn Balance.gap(self) -> Liters { @volume_cut - @hauled - @waiting }
 
 pub data Stock { piles: Map<PileId, Waiting>, account: Map<PileName, Balance> }
 
@@ -23,6 +32,7 @@ pub spec fn Stock.follows(self, mill: Mill) -> Bool {
 }
 
 // The claims convert by these, and not by volumes.stet, so that they check its conversions too.
+const one_cubic_meter: Liters = 1000
 spec fn as_cubic_cm(volume: Liters) -> Int { Int(volume) * 1000 }
 spec fn rounded_to_liters(volume: CubicCm) -> Liters { Liters((volume + 500) / 1000) }
 
@@ -54,12 +64,11 @@ spec fn is_waiting(shown: Waiting?, id: PileId, pile: Pile, pickups: Pickups) ->
 
 spec fn Balance.is_true_of(self, id: PileId, pile: Pile, pickups: Pickups) -> Bool {
   left = liters_left(id, pile, pickups)
-  one_cubic_meter = Liters(1000)
-  @cut == rounded_to_liters(pile.volume)
+  @volume_cut == rounded_to_liters(pile.volume)
     and @waiting == max(left, 0)
     and if left < 0 {
       @problem is some(:more_hauled_than_cut)
-    } else if @gap() < -one_cubic_meter and 10 * @gap() < -@cut {
+    } else if @gap() < -one_cubic_meter and 10 * @gap() < -@volume_cut {
       @problem is some(:gap_far_below_zero)
     } else {
       @problem is none
@@ -67,7 +76,7 @@ spec fn Balance.is_true_of(self, id: PileId, pile: Pile, pickups: Pickups) -> Bo
 }
 
 spec fn Balance.has_no_pile(self) -> Bool {
-  @cut == 0 and @waiting == 0 and @problem is some(:no_such_pile)
+  @volume_cut == 0 and @waiting == 0 and @problem is some(:no_such_pile)
 }
 
 // The sum for what's waiting, before it's stopped at zero.
@@ -77,7 +86,6 @@ spec fn liters_left(id: PileId, pile: Pile, pickups: Pickups) -> Liters {
 
 pub fn Stock.new(tally: Tally, pickups: Pickups) -> Stock {
   proved require tally.is_counted_with(pickups), tally.has_distinct_names()
-  proved require every _, pile in tally.piles { pile.logs > 0 }
 
   // A pile loses its own pickups and no others, and is left out just when they've cleared it.
   claim every id, pile in tally.piles { is_waiting(result.piles.get(id), id, pile, pickups) }
@@ -104,7 +112,7 @@ pub fn Stock.new(tally: Tally, pickups: Pickups) -> Stock {
   // A row that shows no problem accounts for little more wood than was ever cut.
   claim every _, row in result.account {
     if row.problem is none {
-      row.hauled + row.waiting <= row.cut + max(1000, row.cut / 10)
+      row.hauled + row.waiting <= row.volume_cut + max(one_cubic_meter, row.volume_cut / 10)
     }
   }
 
@@ -125,20 +133,20 @@ pub fn Stock.new(tally: Tally, pickups: Pickups) -> Stock {
       row.has_no_pile() and row.hauled == hauled_from(done, pickups)
     }
 
-    account[name] = balance_of(Pile {}, own)
+    account[name] = Balance.without_pile(own)
   }
 
   for id, pile in tally.piles {
-    invariant every done, cut in tally.piles {
-      _rest.has(done) or is_waiting(piles.get(done), done, cut, pickups)
+    invariant every done, its_pile in tally.piles {
+      _rest.has(done) or is_waiting(piles.get(done), done, its_pile, pickups)
     }
 
     invariant every done, _ in piles { tally.piles.has(done) and not _rest.has(done) }
     invariant every name: PileName { account.has(name) == by_pile.has(name) }
     invariant every name, row in account { row.hauled == hauled_from(name, pickups) }
-    invariant every done, cut in tally.piles {
+    invariant every done, its_pile in tally.piles {
       if not _rest.has(done) and account.get(done.name()) is some(row) {
-        row.is_true_of(done, cut, pickups)
+        row.is_true_of(done, its_pile, pickups)
       }
     }
 
@@ -147,7 +155,7 @@ pub fn Stock.new(tally: Tally, pickups: Pickups) -> Stock {
     }
 
     if by_pile.get(id.name()) is some(own) {
-      balance = balance_of(pile, own)
+      balance = Balance.of_pile(pile, own)
       prove is_named(id.name(), pickups) and balance.is_true_of(id, pile, pickups)
       account[id.name()] = balance
       if balance.waiting > 0 {
@@ -161,25 +169,29 @@ pub fn Stock.new(tally: Tally, pickups: Pickups) -> Stock {
   Stock { piles, account }
 }
 
-const gap_allowed: Liters = 1000  // How far below zero any pile's Gap may be.
+// The row for pickups whose landing and grade no counted log has.
+fn Balance.without_pile(own: [Pickup]) -> Balance {
+  hauled = own.sum(pickup => pickup.liters)
+  Balance { waybills: own.size, volume_cut: 0, hauled, waiting: 0, problem: :no_such_pile }
+}
 
-fn balance_of(pile: Pile, own: [Pickup]) -> Balance {
+const gap_allowed: Liters = 1000  // Any pile's Gap may be a cubic meter below zero.
+
+fn Balance.of_pile(pile: Pile, own: [Pickup]) -> Balance {
   hauled_since =
     own.sum(pickup => if is_since(pile.emptied, pickup.at) { pickup.liters } else { 0 })
   left = nearest_liters(pile.volume_since) - hauled_since
   var row = Balance {
     waybills: own.size,
-    cut: nearest_liters(pile.volume),
+    volume_cut: nearest_liters(pile.volume),
     hauled: own.sum(pickup => pickup.liters),
     waiting: max(left, 0),
     problem: none,
   }
 
-  if pile.logs == 0 {
-    row.problem = :no_such_pile
-  } else if left < 0 {
+  if left < 0 {
     row.problem = :more_hauled_than_cut
-  } else if -row.gap() > max(gap_allowed, row.cut / 10) {
+  } else if -row.gap() > max(gap_allowed, row.volume_cut / 10) {
     row.problem = :gap_far_below_zero
   }
 

@@ -12,7 +12,7 @@ test "pickups are taken off the volume cut, to the nearest liter" {
   stock = stock_after([pickup(5, 100), pickup(40, 27)])
   expect stock.piles.values() == [Waiting { logs: none, volume: 250_000 }]
   expect stock.account.values()
-    == [Balance { waybills: 2, cut: 377, hauled: 127, waiting: 250, problem: none }]
+    == [Balance { waybills: 2, volume_cut: 377, hauled: 127, waiting: 250, problem: none }]
 }
 
 test "a pile with nothing waiting is left out, and one more liter is a problem" {
@@ -25,9 +25,10 @@ test "a pile with nothing waiting is left out, and one more liter is a problem" 
 test "only the trees and the pickups after the latest emptying's second count" {
   stock = stock_after([emptying(20, 900), emptying(15, 1), pickup(20, 50), pickup(21, 6)])
   expect stock.account.values()
-    == [Balance { waybills: 4, cut: 377, hauled: 957, waiting: 120, problem: none }]
-  expect stock_after([emptying(30, 0), pickup(31, 1)]).account.values()
-    == [Balance { waybills: 2, cut: 377, hauled: 1, waiting: 0, problem: :more_hauled_than_cut }]
+    == [Balance { waybills: 4, volume_cut: 377, hauled: 957, waiting: 120, problem: none }]
+  expect stock_after([emptying(30, 0), pickup(31, 1)]).account.values() == [
+    Balance { waybills: 2, volume_cut: 377, hauled: 1, waiting: 0, problem: :more_hauled_than_cut },
+  ]
 }
 
 test "a pickup that names no pile is a problem, and touches no other" {
@@ -35,7 +36,7 @@ test "a pickup that names no pile is a problem, and touches no other" {
   stock = stock_after([Pickup { ..emptying(40, 0), pile: PileName { landing, grade } }])
   expect stock.piles.values() == [Waiting { logs: 3, volume: 376_992 }]
   expect stock.account.values()
-    == [Balance { waybills: 1, cut: 0, hauled: 0, waiting: 0, problem: :no_such_pile }]
+    == [Balance { waybills: 1, volume_cut: 0, hauled: 0, waiting: 0, problem: :no_such_pile }]
 }
 
 fn loads_for(volume: CubicCm) -> Loads { Waiting { logs: none, volume }.loads(40) }
