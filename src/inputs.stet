@@ -2,6 +2,7 @@
 // One that can't be used is refused as bad input, with its name in the message.
 import cli
 import io
+import ./csv_input { BadCsv }
 import ./failure { Failure }
 import ./harvest { Harvest, mentions_in }
 import ./mill { Mill }
@@ -9,6 +10,8 @@ import ./pickup_list
 import ./pickups { Pickup, Pickups, Waybill }
 import ./stem_file
 import ./stems { Calibration, MachineId }
+
+fn refusal(file: cli.File, reason: Str) -> Failure { :bad_input("{file.text()}: {reason}") }
 
 pub fn read_mill(file: cli.File) -> Mill {
   // The table is what was parsed from the whole of this file, and no refusal is passed over.
@@ -23,7 +26,7 @@ pub fn read_mill(file: cli.File) -> Mill {
   claim if succeeds { io.read_text never failed and mill.parse never failed }
 
   text = io.read_text(file.path()) catch e { fail Failure.bad_input(e.unquoted()) }
-  mill.parse(text) catch e { fail Failure.bad_input("{file.text()}: {e.message}") }
+  mill.parse(text) catch e { fail refusal(file, e.message) }
 }
 
 spec fn lists(rows: [pickup_list.Row], waybill: Waybill, pickup: Pickup) -> Bool {
@@ -59,7 +62,7 @@ pub fn read_pickups(files: [cli.File]) -> Pickups {
   var merged = Pickups.new()
   for file in files {
     bytes = io.read(file.path()) catch e { fail Failure.bad_input(e.unquoted()) }
-    rows = pickup_list.parse(bytes) catch e { fail Failure.bad_input("{file.text()}: {e.message}") }
+    rows = pickup_list.parse(bytes) catch e { fail refusal(file, e.message) }
     spec earlier = merged.by_waybill
     for done, row in rows {
       invariant every waybill: Waybill, pickup: Pickup {
@@ -70,7 +73,7 @@ pub fn read_pickups(files: [cli.File]) -> Pickups {
       if not merged.add(row.waybill, row.pickup) {
         waybill = "waybill {row.waybill.number} of {row.waybill.hauler}"
         reason = "an earlier row gives {waybill} other values"
-        fail Failure.bad_input("{file.text()}: {reason}, on line {row.line}")
+        fail refusal(file, BadCsv.on_line(row.line, reason).message)
       }
     }
   }
@@ -110,13 +113,10 @@ pub fn read_harvest(files: [cli.File]) -> Harvest {
   var merged = Harvest.new()
   for file in files {
     bytes = io.read(file.path()) catch e { fail Failure.bad_input(e.unquoted()) }
-    decoded = stem_file.decode(bytes) catch e {
-      fail Failure.bad_input("{file.text()}: {e.message}")
-    }
-
+    decoded = stem_file.decode(bytes) catch e { fail refusal(file, e.message) }
     merged.add_file(decoded) catch e {
       reason = "machine {e.machine} has two different calibrations at {stems.time_text(e.at)}"
-      fail Failure.bad_input("{file.text()}: {reason}")
+      fail refusal(file, reason)
     }
   }
 

@@ -1,7 +1,7 @@
 // The mill's table: the lengths and diameters that make each grade, and who hauls it.
 import csv
 import unicode
-import ./empty_rows
+import ./csv_input { BadCsv, erase_empty_rows }
 import ./stems { Species }
 import ./trunk { Dimensions }
 import ./volumes { CubicMeters }
@@ -53,18 +53,16 @@ spec fn has_clear_names(rows: [Row]) -> Bool {
   }
 }
 
-pub data BadTable { message: Text }
-
 pub fn parse(text: Str) -> Mill {
-  rows = read_rows(empty_rows.erase(text)) catch e {
+  rows = read_rows(erase_empty_rows(text)) catch e {
     match e {
-      BadTable(mistake) => fail mistake
-      csv.ParseError(reason) => fail BadTable { message: "{reason}" }
-      csv.RecordError(reason) => fail BadTable { message: "{reason}" }
+      BadCsv(mistake) => fail mistake
+      csv.ParseError(reason) => fail BadCsv { message: "{reason}" }
+      csv.RecordError(reason) => fail BadCsv { message: "{reason}" }
     }
   }
 
-  if rows.is_empty() { fail BadTable { message: "the table has no rows" } }
+  if rows.is_empty() { fail BadCsv { message: "the table has no rows" } }
   Mill { rows }
 }
 
@@ -77,9 +75,7 @@ fn read_rows(text: Str) -> List<Row> {
     invariant every done in rows { earlier.grades.get(done.grade) == done.as_grade() }
 
     row = reader.decode<Row>(csv.RecordOptions { trim_cells: true })
-    if row.mistake(earlier) is some(mistake) {
-      fail BadTable { message: "{mistake}, on line {reader.line}" }
-    }
+    if row.mistake(earlier) is some(mistake) { fail BadCsv.on_line(reader.line, mistake) }
 
     earlier.add(row)
     rows.push(row)

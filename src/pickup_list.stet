@@ -1,13 +1,12 @@
 // Reads a hauler's list of pickups, which is a CSV file.
 import csv
 import time
-import ./empty_rows
+import ./csv_input { BadCsv, erase_empty_rows }
 import ./mill { no_grade }
 import ./pickups { Pickup, PickupLiters, PileName, Second, Waybill }
 import ./volumes { CubicMeters }
 
 pub data Row { line: Int, waybill: Waybill, pickup: Pickup }
-pub data BadList { message: Text }
 
 const columns = ["hauler", "waybill", "time", "landing", "grade", "volume_m3", "emptied"]
 
@@ -18,21 +17,19 @@ pub fn parse(bytes: [u8]) -> List<Row> {
   text = bytes.utf8() else {
     at = bytes.split('\n').list().find_where(line => line.utf8() is none)
       else panic("no character spans two lines")
-    fail mistake("it isn't UTF-8", at + 1)
+    fail BadCsv.on_line(at + 1, "it isn't UTF-8")
   }
 
-  read_rows(empty_rows.erase(text)) catch csv.ParseError(reason) {
-    fail BadList { message: "{reason}" }
+  read_rows(erase_empty_rows(text)) catch csv.ParseError(reason) {
+    fail BadCsv { message: "{reason}" }
   }
 }
-
-fn mistake(reason: Str, line: Int) -> BadList { BadList { message: "{reason}, on line {line}" } }
 
 fn read_rows(text: Str) -> List<Row> {
   var reader = csv.named_reader(text, ','), rows = List<Row>()
   reader.rename_columns(name => name.trim_chars(spaces))
   if columns.first_where(column => not reader.names.has(column)) is some(missing) {
-    fail mistake("{missing}: there's no column with this name", reader.line)
+    fail BadCsv.on_line(reader.line, "{missing}: there's no column with this name")
   }
 
   while reader.next() { rows.push(read_row(reader)) }
@@ -42,17 +39,19 @@ fn read_rows(text: Str) -> List<Row> {
 fn read_row(reader: csv.Reader) -> Row {
   line = reader.line
   for column in ["hauler", "waybill", "landing", "grade"] {
-    if cell(reader, column).is_blank() { fail mistake("{column}: can't be blank", line) }
+    if cell(reader, column).is_blank() { fail BadCsv.on_line(line, "{column}: can't be blank") }
   }
 
   at = read_time(trimmed(reader, "time"))
-    else fail mistake("time: has to be RFC 3339, with Z or an offset such as +01:00", line)
-  liters = read_liters(trimmed(reader, "volume_m3"))
-    else fail mistake("volume_m3: has to be from 0 to 9999, with at most three decimals", line)
+    else fail BadCsv.on_line(line, "time: has to be RFC 3339, with Z or an offset such as +01:00")
+  liters = read_liters(trimmed(reader, "volume_m3")) else fail BadCsv.on_line(
+    line,
+    "volume_m3: has to be from 0 to 9999, with at most three decimals",
+  )
   is_emptying = match trimmed(reader, "emptied") {
     "yes" => true
     "no" | "" => false
-    else => fail mistake("emptied: has to be yes, no or empty", line)
+    else => fail BadCsv.on_line(line, "emptied: has to be yes, no or empty")
   }
 
   grade = trimmed(reader, "grade")
