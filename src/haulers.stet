@@ -1,8 +1,8 @@
 // Makes the file that each hauler is sent, which lists only that hauler's piles, and recognizes one
 // from an earlier run.
 import csv
+import ./display
 import ./mill { Hauler, Mill }
-import ./report
 import ./stock { Stock, Waiting }
 import ./tally { PileId }
 
@@ -44,7 +44,7 @@ pub fn files(stock: Stock, mill: Mill) -> List<HaulerFile> {
     }
   }
 
-  piles = report.sorted_piles(stock)
+  piles = display.sorted_piles(stock)
   Set.of(mill.rows.map(row => row.hauler))
     .map(hauler => HaulerFile { hauler, piles: piles_for(hauler, piles) })
 }
@@ -74,7 +74,7 @@ pub fn HaulerFile.contents(self) -> Text {
   for (id, pile) in @piles {
     grade = id.grade else panic("only a graded pile has a hauler")
     loads = pile.loads(grade.load)
-    (volume, last) = (report.cubic_meters(pile.volume), report.cubic_meters(loads.last))
+    (volume, last) = (display.cubic_meters(pile.volume), display.cubic_meters(loads.last))
     logs = pile.logs.map(count => "{count}") else ""
     writer.write_row([id.landing, grade.name, logs, volume, "{loads.count}", last])
   }

@@ -1,14 +1,11 @@
 // Lays out a tally for the terminal.
 import unicode
-import ./cuts { Fault }
+import ./display { cubic_meters, describe_fault, liters_as_cubic_meters, pile_order, sorted_piles }
 import ./harvest { TreeId }
 import ./listing { Listing }
 import ./mill { no_grade }
-import ./pickups { PileName }
-import ./stems { Cut }
 import ./stock { Problem, Stock, Waiting }
-import ./tally { LeftOut, PileId }
-import ./volumes { CubicCm, Liters, nearest_liters }
+import ./tally { LeftOut }
 
 pub fn text(listing: Listing) -> Text {
   Listing { stock, left_out, revised } = listing
@@ -17,26 +14,6 @@ pub fn text(listing: Listing) -> Text {
   if not left_out.is_empty() { sections.push(left_out_table(left_out)) }
   if not revised.is_empty() { sections.push(revised_table(revised)) }
   sections.join("\n")
-}
-
-// Shows a volume in cubic meters, to the nearest liter.
-pub fn cubic_meters(volume: CubicCm) -> Text { liters_as_cubic_meters(nearest_liters(volume)) }
-
-fn liters_as_cubic_meters(liters: Liters) -> Text {
-  sign = if liters < 0 { "-" } else { "" }
-  "{sign}{Int(liters).abs() / 1000}.{(Int(liters).abs() % 1000).zero_pad(3)}"
-}
-
-// Orders the piles by landing and then by grade, with a landing's ungraded pile last.
-fn sort_key(name: PileName) -> (Text, Bool, Text) {
-  (name.landing, name.grade is none, name.grade else "")
-}
-
-pub fn sorted_piles(stock: Stock) -> List<(PileId, Waiting)> {
-  claim every listed in result { stock.piles.get(listed.0) == listed.1 }
-  claim every id, pile in stock.piles { result.count_of((id, pile)) == 1 }
-
-  stock.piles.map((id, pile) => (id, pile)).sorted_by(((id, _)) => sort_key(id.name()))
 }
 
 fn pile_table(stock: Stock) -> Text {
@@ -68,7 +45,7 @@ fn account_table(stock: Stock) -> Text {
   var rows: List<List<Text>> = [
     ["Landing", "Grade", "Cut m³", "Hauled m³", "Waiting m³", "Gap m³", "Problem"],
   ]
-  for name in stock.account.keys().sorted_by(name => sort_key(name)) {
+  for name in stock.account.keys().sorted_by(name => pile_order(name)) {
     row = stock.account[name]
     volumes = [row.volume_cut, row.hauled, row.waiting, row.gap()].map(liters_as_cubic_meters)
     problem = row.problem.map(describe_problem) else "-"
@@ -92,21 +69,12 @@ fn left_out_table(left_out: [LeftOut]) -> Text {
   var rows: List<List<Text>> = [["Site", "Machine", "Tree", "Log", "Cut at cm", "Fault"]]
   for log in left_out.sorted_by(log => (log.tree, log.at)) {
     (machine, number) = ("{log.tree.machine}", "{log.tree.number}")
-    rows.push([log.site, machine, number, "{log.at + 1}", span(log.cut), describe(log.fault)])
+    (span, fault) = (display.span(log.cut), describe_fault(log.fault))
+    rows.push([log.site, machine, number, "{log.at + 1}", span, fault])
   }
 
   "Left out of the loads: {left_out.size.with_noun("log", "logs")}\n"
     + unicode.format_table(rows, [:left, :right, :right, :right, :right])
-}
-
-pub fn span(cut: Cut) -> Text { "{cut.start}-{cut.end}" }
-
-pub fn describe(fault: Fault) -> Text {
-  match fault {
-    :no_length => "doesn't end after it starts"
-    :beyond_trunk => "runs beyond the measured trunk"
-    :overlaps(other) => "overlaps log {other + 1}"
-  }
 }
 
 fn revised_table(trees: [TreeId]) -> Text {
@@ -115,6 +83,3 @@ fn revised_table(trees: [TreeId]) -> Text {
   "Repeated with changes, and counted as last saved: {trees.size.with_noun("tree", "trees")}\n"
     + unicode.format_table(rows, [:right, :right])
 }
-
-expect [0, 499, 500, 12_345_678].map(volume => cubic_meters(volume))
-  == ["0.000", "0.000", "0.001", "12.346"]

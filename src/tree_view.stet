@@ -1,10 +1,10 @@
 // Shows one tree: its calibration, its logs and its trunk's shape. A reported log can be looked up
 // this way.
 import unicode
+import ./display { cubic_meters, describe_fault, span, thousandths }
 import ./harvest { Stem }
 import ./mill { Mill, no_grade }
-import ./report
-import ./stems { Calibration, PerMille }
+import ./stems { Calibration }
 import ./tally
 import ./trunk { Trunk }
 
@@ -18,7 +18,7 @@ pub fn text(stem: Stem, calibration: Calibration?, mill: Mill) -> Text {
 
 fn heading(stem: Stem, calibration: Calibration?) -> Text {
   calibrated: Text = if calibration is some(made) {
-    (diameters, lengths) = (factor(made.scale.diameter), factor(made.scale.length))
+    (diameters, lengths) = (thousandths(made.scale.diameter), thousandths(made.scale.length))
     "{stems.time_text(made.at)}, diameters × {diameters}, lengths × {lengths}"
   } else {
     "not yet"
@@ -35,24 +35,22 @@ fn heading(stem: Stem, calibration: Calibration?) -> Text {
   unicode.format_table(rows, [])
 }
 
-fn factor(scale: PerMille) -> Text { "{scale / 1000}.{(scale % 1000).zero_pad(3)}" }
-
 fn log_table(stem: Stem, trunk: Trunk, mill: Mill) -> Text {
   proved require trunk.readings == stem.tree.readings
 
   var rows: List<List<Text>> = [["Log", "Cut at cm", "Length cm", "Top mm", "m³", "Grade"]]
   for at, cut in stem.tree.cuts {
     cells: List<Text> = match tally.judge(stem, trunk, at, mill) {
-      :left_out(fault) => ["-", "-", "-", "left out: {report.describe(fault)}"]
+      :left_out(fault) => ["-", "-", "-", "left out: {describe_fault(fault)}"]
       :counted(size, grade) => [
         "{size.length_cm}",
         "{size.top_mm}",
-        report.cubic_meters(size.volume),
+        cubic_meters(size.volume),
         grade?.name else no_grade,
       ]
     }
 
-    rows.push(["{at + 1}", report.span(cut)] + cells)
+    rows.push(["{at + 1}", span(cut)] + cells)
   }
 
   unicode.format_table(rows, [:right, :right, :right, :right, :right])
