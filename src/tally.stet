@@ -72,7 +72,7 @@ pub data Tally {
 }
 
 // The amounts that a Pile adds up. One claim covers all three.
-type Amount = logs | volume | volume_since
+spec type Amount = logs | volume | volume_since
 
 spec fn Tally.amount_in(self, id: PileId, amount: Amount) -> Int {
   pile = @piles.get(id) else return 0
